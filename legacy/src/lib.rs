@@ -4,5 +4,6 @@
 //! numbered row by row from the north-west corner, and seasons from 0.
 
 pub mod dice;
+pub mod model;
 pub mod terrain;
 pub mod wind;
