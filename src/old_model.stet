@@ -1,0 +1,11 @@
+// The team's older Rust model, which is in legacy/. old_model.rs answers the port.
+//
+// What comes back has wide types on purpose. Each caller checks it, so that a bad answer is
+// explained to the user and isn't a crash.
+
+// The bearing is where the wind comes from, in degrees, and the speed is in meters a second.
+pub data RawStorm { bearing: Int, speed: Int }
+
+pub port OldModel {
+  storms(seed: u64, season: Size) readonly -> List<RawStorm>
+}
