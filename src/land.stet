@@ -1,0 +1,35 @@
+// What stays the same from season to season. Both models are given the same Land.
+import ./grid { Grid }
+
+pub const fence_height = 6  // In slabs, which is 1.5 m.
+
+// Each list has an item for each cell.
+pub data Land {
+  grid: Grid,
+  first_heights: List<Size>,  // The sand as it lay when the fences were built.
+  crops: List<Bool>,
+  fences: List<Bool>,
+}
+  where first_heights.size == grid.size()
+    and crops.size == grid.size()
+    and fences.size == grid.size()
+
+// Returns the height of the fence's top, if the cell has one that sticks out of this much sand. A
+// buried fence does nothing until the wind uncovers it.
+pub fn Land.standing_fence(self, cell: Size, height: Size) -> Size? {
+  top = @first_heights[cell] + fence_height
+  if @fences[cell] and height < top { top } else { none }
+}
+
+test "a fence stands on the sand that it was built on, until that's six slabs deeper" {
+  land = Land {
+    grid: Grid { columns: 2, rows: 1 },
+    first_heights: [3, 3],
+    crops: [false, false],
+    fences: [true, false],
+  }
+
+  expect land.standing_fence(0, 0) == 9 and land.standing_fence(0, 8) == 9
+  expect land.standing_fence(0, 9) is none
+  expect land.standing_fence(1, 0) is none
+}
