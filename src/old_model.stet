@@ -2,10 +2,15 @@
 //
 // What comes back has wide types on purpose. Each caller checks it, so that a bad answer is
 // explained to the user and isn't a crash.
+import ./land { Land }
 
 // The bearing is where the wind comes from, in degrees, and the speed is in meters a second.
 pub data RawStorm { bearing: Int, speed: Int }
 
+// The counts are of the slabs that crossed the edge during this season alone.
+pub data SeasonEnd { heights: List<Int>, blown_in: Int, blown_out: Int }
+
 pub port OldModel {
   storms(seed: u64, season: Size) readonly -> List<RawStorm>
+  run_season(land: Land, heights: [Size], seed: u64, season: Size) readonly -> SeasonEnd
 }

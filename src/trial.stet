@@ -1,0 +1,96 @@
+// Runs the two models side by side on one piece of land. Only `next_season` moves a Trial on, so
+// code that holds one knows that the models have agreed after every season so far.
+import ./blow
+import ./dice { Dice }
+import ./grid { Point }
+import ./land { Land }
+import ./old_model { OldModel, SeasonEnd }
+import ./sand { Sand }
+import ./slump
+import ./wind
+
+pub type Trial {
+  pub readonly land: Land,
+  pub readonly seed: u64,
+  pub readonly seasons_run: Size,
+  pub readonly sand: Sand,
+}
+  // The sand on the map is what the land began with, plus what blew in, less what blew out.
+  claim @sand.heights.sum() == @land.first_heights.sum() + @sand.blown_in - @sand.blown_out
+
+pub data Crossings { blown_in: Int, blown_out: Int }
+
+pub type Difference =
+  | height(at: Point, in_stet: Int, in_rust: Int)
+  | cell_count(in_stet: Int, in_rust: Int)
+  | crossings(in_stet: Crossings, in_rust: Crossings)
+
+pub data Mismatch { season: Size, difference: Difference }
+
+pub fn Trial.start(land: Land, seed: u64) -> Trial {
+  claim result.land == land and result.seed == seed and result.seasons_run == 0
+  claim result.sand.heights == land.first_heights
+
+  Trial { land, seed, seasons_run: 0, sand: Sand.new(land.first_heights) }
+}
+
+// The Rust model keeps nothing between calls. It starts from the heights that both last agreed on.
+pub fn Trial.next_season(self) -> Trial {
+  claim if succeeds {
+    result.land == @land and result.seed == @seed and result.seasons_run == @seasons_run + 1
+  }
+
+  claim if succeeds {
+    last OldModel.run_season(@land, @sand.heights, @seed, @seasons_run) returned rust
+      and rust.heights == result.sand.heights
+      and rust.blown_in == result.sand.blown_in - @sand.blown_in
+      and rust.blown_out == result.sand.blown_out - @sand.blown_out
+  }
+
+  season = @seasons_run
+  var sand = @sand
+  for number, storm in wind.storms_of(@seed, season) {
+    blow.blow(edit sand, @land, storm, Dice.for_storm(@seed, season, number))
+    slump.settle(edit sand, @land.grid)
+  }
+
+  rust = OldModel.run_season(@land, @sand.heights, @seed, season)
+  crossings = Crossings {
+    blown_in: sand.blown_in - @sand.blown_in,
+    blown_out: sand.blown_out - @sand.blown_out,
+  }
+
+  if compare(@land.grid, sand.heights, crossings, rust) is some(difference) {
+    fail Mismatch { season, difference }
+  }
+
+  Trial { ..self, seasons_run: season + 1, sand }
+}
+
+fn compare(map: grid.Grid, heights: [Size], crossings: Crossings, rust: SeasonEnd) -> Difference? {
+  claim (result is none)
+    == (heights == rust.heights
+      and crossings.blown_in == rust.blown_in
+      and crossings.blown_out == rust.blown_out)
+
+  // The place that's reported is the first that differs, reading row by row.
+  claim if result is some(:height(at, in_stet, in_rust)) {
+    spec cell = at.y * map.columns + at.x
+    0 <= at.x < map.columns
+      and heights[..cell] == rust.heights[..cell]
+      and in_stet == heights[cell]
+      and in_rust == rust.heights[cell]
+      and in_stet != in_rust
+  }
+
+  if heights.size != rust.heights.size { return :cell_count(heights.size, rust.heights.size) }
+
+  for cell, height in heights {
+    if height != rust.heights[cell] {
+      return :height(map.point_of(cell), height, rust.heights[cell])
+    }
+  }
+
+  rust_crossings = Crossings { blown_in: rust.blown_in, blown_out: rust.blown_out }
+  if crossings != rust_crossings { :crossings(crossings, rust_crossings) } else { none }
+}
