@@ -3,6 +3,10 @@
 mod stet;
 use stet::*;
 
+pub fn invent_terrain(seed: u64, grid: &Grid) -> Vec<i64> {
+    old_dunes::terrain::invent(seed, grid.columns as usize, grid.rows as usize)
+}
+
 pub fn storms(seed: u64, season: usize) -> Vec<RawStorm> {
     old_dunes::wind::storms(seed, season as u64)
         .into_iter()

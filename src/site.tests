@@ -1,0 +1,73 @@
+const survey = `{"surveyed": [[1, 2, 3], [4, 5, 400]]}`
+const millet = `{"name": "Millet", "from": [1, 1], "to": [0, 1]}`
+
+const corner = `{"name": "Corner", "fences": [{"from": [0, 0], "to": [2, 0]}, `
+  + `{"from": [2, 0], "to": [2, 1]}]}`
+
+const small = `{"columns": 3, "rows": 2, "seed": 7, "seasons": 4, "brush": 5, "terrain": `
+  + survey
+  + `, "places": [{"name": "Well", "from": [2, 0]}], "fields": [`
+  + millet
+  + `], "plans": [`
+  + corner
+  + `]}`
+
+test "a site is read" {
+  site = parse(small)
+  expect site.unfenced.first_heights == [1, 2, 3, 4, 5, 400]
+  expect site.unfenced.crops == [false, false, false, true, true, false]
+  expect (site.seed, site.seasons, site.brush) == (7, 4, 5)
+  expect site.fields == [Field { name: "Millet", cells: [3, 4] }]
+  expect site.places == [Place { name: "Well", cells: [2], buried_at: 3 }]
+  expect site.plans[0].land
+    == Land { ..site.unfenced, fences: [true, true, true, false, false, true] }
+  expect site.plans[0].brush() == 4
+}
+
+test "a place may be a rectangle, with a depth of its own" {
+  site = parse(small.replace(`[2, 0]}], "f`, `[2, 0], "to": [1, 1], "buried_at": 1}], "f`))
+  expect site.places == [Place { name: "Well", cells: [1, 2, 4, 5], buried_at: 1 }]
+}
+
+fn complaint(right: Str, wrong: Str) -> Text {
+  _ = parse(small.replace(right, wrong)) catch Invalid(invalid) { return invalid.message }
+  "it was accepted"
+}
+
+test "a mistake is explained" {
+  expect complaint("[1, 1]", "[3, 1]")
+    == `"Millet" has the point [3, 1], but the map runs from [0, 0] to [2, 1]`
+  expect complaint("[2, 1]", "[2, -1]").starts_with(`"Corner" has the point [2, -1]`)
+  expect complaint(", 400]", "]") == "the survey must have 2 rows of 3 depths"
+  expect complaint(millet, "") == "there are no fields to protect"
+  expect complaint(corner, "") == "there are no plans to rank"
+  expect complaint("Well", "millet ") == `the name "millet " is used twice`
+  expect complaint(corner, "{corner}, {corner}") == `the name "Corner" is used twice`
+  expect complaint(millet, "{millet}, {millet.replace("Millet", "Beans")}")
+    == `"Beans" overlaps another field`
+  expect complaint("400", "401").contains("must be 0 to 400")
+  expect complaint(`"columns": 3`, `"columns": 257`).contains("must be 1 to 256")
+  expect complaint(`"seasons": 4`, `"seasons": 0`).contains("seasons")
+  expect complaint("Well", each(" ", `a\nb`, `\u001b[2J`)).contains("one line of text")
+}
+
+test "a misspelled name can't leave a well unprotected" {
+  expect complaint("places", "plaices").contains("plaices")
+}
+
+test "invented terrain comes from Rust, and is checked" {
+  invented = small.replace(survey, `{"invented": 9}`)
+  expect parse(invented).unfenced.first_heights
+    == OldModel.invent_terrain(9, Grid { columns: 3, rows: 2 })
+
+  bad: List<List<Int>> = [[0], [0, 0, 0, 0, 0, -1], [0, 0, 0, 0, 0, 401]]
+  OldModel.invent_terrain.answer_next(bad[each(0..3)])
+  expect parse(invented) fails BadTerrain {}
+}
+
+test "a damaged file is read or refused, and never crashes" (position: u16, new_byte: u8?) {
+  var source = copy small.bytes
+  at = Int(position) % source.size
+  if new_byte is some(byte) { source[at] = byte } else { source.truncate(at) }
+  _ = parse(source) catch Invalid(invalid) { expect not invalid.message.is_empty() }
+}
