@@ -15,7 +15,9 @@ pub fn Sand.new(heights: [Size]) -> Sand {
   claim result.heights == heights and result.first_total == heights.sum()
   claim result.blown_in == 0 and result.blown_out == 0
 
-  Sand { heights: copy heights, first_total: heights.sum() }
+  var first_total = 0
+  for height in heights { first_total += height }
+  Sand { heights: copy heights, first_total }
 }
 
 // Moves one slab between cells, where none stands for anywhere off the map.

@@ -14,9 +14,18 @@ pub type Trial {
   pub readonly seed: u64,
   pub readonly seasons_run: Size,
   pub readonly sand: Sand,
+
+  // The most sand that each cell has held after any storm. A well that's filled is spoiled, even if
+  // the next storm uncovers it.
+  pub readonly peaks: List<Size>,
 }
   // The sand on the map is what the land began with, plus what blew in, less what blew out.
   claim @sand.heights.sum() == @land.first_heights.sum() + @sand.blown_in - @sand.blown_out
+  claim is_at_least(@peaks, @sand.heights)
+
+spec fn is_at_least(upper: [Size], lower: [Size]) -> Bool {
+  upper.size == lower.size and every cell, height in lower { upper[cell] >= height }
+}
 
 pub data Crossings { blown_in: Int, blown_out: Int }
 
@@ -31,7 +40,13 @@ pub fn Trial.start(land: Land, seed: u64) -> Trial {
   claim result.land == land and result.seed == seed and result.seasons_run == 0
   claim result.sand.heights == land.first_heights
 
-  Trial { land, seed, seasons_run: 0, sand: Sand.new(land.first_heights) }
+  Trial {
+    land,
+    seed,
+    seasons_run: 0,
+    sand: Sand.new(land.first_heights),
+    peaks: land.first_heights,
+  }
 }
 
 // The Rust model keeps nothing between calls. It starts from the heights that both last agreed on.
@@ -47,11 +62,14 @@ pub fn Trial.next_season(self) -> Trial {
       and rust.blown_out == result.sand.blown_out - @sand.blown_out
   }
 
+  claim if succeeds { is_at_least(result.peaks, @peaks) }
+
   season = @seasons_run
-  var sand = @sand
+  var sand = copy @sand, peaks = copy @peaks
   for number, storm in wind.storms_of(@seed, season) {
     blow.blow(edit sand, @land, storm, Dice.for_storm(@seed, season, number))
     slump.settle(edit sand, @land.grid)
+    peaks = higher_of(peaks, sand.heights)
   }
 
   rust = OldModel.run_season(@land, @sand.heights, @seed, season)
@@ -64,7 +82,14 @@ pub fn Trial.next_season(self) -> Trial {
     fail Mismatch { season, difference }
   }
 
-  Trial { ..self, seasons_run: season + 1, sand }
+  Trial { ..copy self, seasons_run: season + 1, sand, peaks }
+}
+
+fn higher_of(peaks: [Size], heights: [Size]) -> List<Size> {
+  require peaks.size == heights.size
+  claim is_at_least(result, peaks) and is_at_least(result, heights)
+
+  List.filled_by(peaks.size, cell => max(peaks[cell], heights[cell]))
 }
 
 fn compare(map: grid.Grid, heights: [Size], crossings: Crossings, rust: SeasonEnd) -> Difference? {

@@ -80,3 +80,17 @@ test "the new model really uses the wind that it's given" {
   OldModel.storms.answer_next([RawStorm { bearing: 270, speed: 20 }])
   expect small_trial().next_season() fails Mismatch { season: 0, .. }
 }
+
+test "a peak is the most that a cell held after any storm, even within a season" {
+  trial = small_trial()
+  var pile = copy trial.sand, history: List<List<Size>> = [pile.heights]
+  for number, storm in wind.storms_of(1, 0) {
+    blow.blow(edit pile, trial.land, storm, Dice.for_storm(1, 0, number))
+    slump.settle(edit pile, trial.land.grid)
+    history.push(pile.heights)
+  }
+
+  peaks = trial.next_season().peaks
+  for cell, peak in peaks { expect history.map(heights => heights[cell]).max() == peak }
+  expect peaks != higher_of(trial.peaks, pile.heights)
+}

@@ -1,0 +1,37 @@
+import ./old_model { OldModel, SeasonEnd }
+
+fn two_plans() -> Site {
+  site.parse("""
+    \{"columns": 8, "rows": 8, "terrain": \{"invented": 1}, "seed": 1, "seasons": 3, "brush": 8,
+    "fields": [\{"name": "Millet", "from": [0, 6], "to": [1, 7]}], "places": [],
+    "plans": [
+      \{"name": "Nothing", "fences": []},
+      \{"name": "Wall", "fences": [\{"from": [4, 0], "to": [4, 7]}]}]}
+    """)
+}
+
+test "a plan with no fences has exactly the luck of the unfenced land" {
+  study = run(two_plans())
+  expect study.fenced[0] == study.unfenced
+  expect study.fenced[1].sand != study.unfenced.sand
+  expect run(two_plans()) == study
+}
+
+test "the Rust model is asked about every plan in every season, a season at a time" {
+  _ = run(two_plans())
+  expect OldModel.run_season.calls.map(call => call.args.season) == [0, 0, 0, 1, 1, 1, 2, 2, 2]
+}
+
+test "a mismatch stops everything, and names its plan and season" {
+  _ = run(two_plans())
+  answers = OldModel.run_season.calls.filter_map(call => call.result)
+  wrong = each(0..9)
+  for answer in answers[..wrong] { OldModel.run_season.answer_next(answer) }
+  OldModel.run_season.answer_next(SeasonEnd { ..answers[wrong], heights: [] })
+
+  plans: List<Text?> = [none, "Nothing", "Wall"]
+  plan = plans[wrong % 3]
+  mismatch = Mismatch { season: wrong / 3, difference: :cell_count(64, 0) }
+  expect run(two_plans()) fails Parted { plan, mismatch }
+  expect OldModel.run_season.calls.size == 9 + wrong + 1
+}
