@@ -14,6 +14,9 @@ pub data Land {
     and crops.size == grid.size()
     and fences.size == grid.size()
 
+// One unit of brush builds one cell of fence, so fences that cross share it.
+pub fn Land.brush(self) -> Size { @fences.count(has_fence => has_fence) }
+
 // Returns the height of the fence's top, if the cell has one that sticks out of this much sand. A
 // buried fence does nothing until the wind uncovers it.
 pub fn Land.standing_fence(self, cell: Size, height: Size) -> Size? {

@@ -43,9 +43,6 @@ pub data Place { name: Text, cells: List<Size>, buried_at: Positive }
 
 pub data Plan { name: Text, land: Land }
 
-// One unit of brush builds one cell of fence, so fences that cross share it.
-pub fn Plan.brush(self) -> Size { @land.fences.count(has_fence => has_fence) }
-
 pub data Site {
   unfenced: Land,
   seed: u64,

@@ -21,7 +21,7 @@ test "a site is read" {
   expect site.places == [Place { name: "Well", cells: [2], buried_at: 3 }]
   expect site.plans[0].land
     == Land { ..site.unfenced, fences: [true, true, true, false, false, true] }
-  expect site.plans[0].brush() == 4
+  expect site.plans[0].land.brush() == 4
 }
 
 test "a place may be a rectangle, with a depth of its own" {

@@ -1,0 +1,80 @@
+// Judges one plan: how much sand it leaves on the fields, and whether anything rules it out.
+import ./site { Field, Place, Site }
+import ./trial { Trial }
+
+// A plan buries a field if it adds a slab for every five cells, which is 5 cm on average.
+const cells_per_burying_slab = 5
+
+pub type Objection = buries_place(Place) | buries_field(Field) | needs_more_brush
+
+// What the claims mean. These are written from the rules in NOTES.md, apart from the code below.
+spec fn depth(heights: [Size], cell: Size) -> Int { heights.get(cell) else 0 }
+
+spec fn slabs_on(field: Field, trial: Trial) -> Int {
+  field.cells.sum(cell => depth(trial.sand.heights, cell))
+}
+
+pub spec fn slabs_on_fields(site: Site, trial: Trial) -> Int {
+  site.fields.sum(field => slabs_on(field, trial))
+}
+
+spec fn spares_place(place: Place, trial: Trial) -> Bool {
+  every cell in place.cells {
+    depth(trial.peaks, cell) < depth(trial.land.first_heights, cell) + place.buried_at
+  }
+}
+
+spec fn spares_field(field: Field, trial: Trial, unfenced: Trial) -> Bool {
+  25 * (slabs_on(field, trial) - slabs_on(field, unfenced)) < 5 * field.cells.size
+}
+
+pub spec fn is_allowed(site: Site, trial: Trial, unfenced: Trial) -> Bool {
+  trial.land.fences.count(has_fence => has_fence) <= site.brush
+    and (every place in site.places { spares_place(place, trial) })
+    and (every field in site.fields { spares_field(field, trial, unfenced) })
+}
+
+pub fn sand_on(field: Field, trial: Trial) -> Int {
+  claim result == slabs_on(field, trial)
+
+  var total = 0
+  for cell in field.cells { total += trial.sand.heights[cell] }
+  total
+}
+
+pub fn sand_on_fields(site: Site, trial: Trial) -> Int {
+  claim result == slabs_on_fields(site, trial)
+
+  var total = 0
+  for field in site.fields { total += sand_on(field, trial) }
+  total
+}
+
+pub fn is_buried(place: Place, trial: Trial) -> Bool {
+  claim result == not spares_place(place, trial)
+
+  place.cells.any(cell => trial.peaks[cell] - trial.land.first_heights[cell] >= place.buried_at)
+}
+
+fn is_sacrificed(field: Field, trial: Trial, unfenced: Trial) -> Bool {
+  claim result == not spares_field(field, trial, unfenced)
+
+  added = sand_on(field, trial) - sand_on(field, unfenced)
+  added * cells_per_burying_slab >= field.cells.size
+}
+
+pub fn objections(site: Site, trial: Trial, unfenced: Trial) -> List<Objection> {
+  claim result.is_empty() == is_allowed(site, trial, unfenced)
+
+  var found = List<Objection>()
+  for place in site.places {
+    if is_buried(place, trial) { found.push(:buries_place(place)) }
+  }
+
+  for field in site.fields {
+    if is_sacrificed(field, trial, unfenced) { found.push(:buries_field(field)) }
+  }
+
+  if trial.land.brush() > site.brush { found.push(:needs_more_brush) }
+  found
+}

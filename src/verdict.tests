@@ -1,0 +1,54 @@
+import ./grid { Grid }
+import ./land { Land }
+import ./old_model { OldModel, RawStorm, SeasonEnd }
+
+// One row of land, whose first `brush` cells are fenced.
+fn strip(heights: [Size], brush: Size = 0) -> Land {
+  Land {
+    grid: Grid { columns: heights.size, rows: 1 },
+    first_heights: copy heights,
+    crops: List.filled(heights.size, false),
+    fences: List.filled_by(heights.size, cell => cell < brush),
+  }
+}
+
+fn lying(heights: [Size], brush: Size = 0) -> Trial { Trial.start(strip(heights, brush), 1) }
+
+const near = Field { name: "Near", cells: [0, 1, 2, 3, 4] }
+const far = Field { name: "Far", cells: [5, 6, 7, 8, 9, 10] }
+
+fn two_fields() -> Site {
+  unfenced = strip(List.filled(12, Size(1)))
+  Site { unfenced, seed: 1, seasons: 1, brush: 2, fields: [near, far], places: [], plans: [] }
+}
+
+fn objections_to(heights: [Size], brush: Size = 0) -> List<Objection> {
+  objections(two_fields(), lying(heights, brush), lying(two_fields().unfenced.first_heights))
+}
+
+expect sand_on_fields(two_fields(), lying([1, 0, 0, 0, 2, 4, 0, 0, 0, 0, 8, 16])) == 15
+
+test "a field can't be given 5 cm more, however much another is spared" {
+  expect objections_to([2, 1, 1, 1, 1, 0, 0, 0, 0, 0, 0, 0]) == [:buries_field(near)]
+  expect objections_to([0, 0, 0, 0, 0, 2, 1, 1, 1, 1, 1, 0]) == []
+  expect objections_to([0, 0, 0, 0, 0, 3, 1, 1, 1, 1, 1, 0]) == [:buries_field(far)]
+}
+
+test "a plan may use all of the brush, but no more" {
+  expect objections_to(List.filled(12, Size(0)), brush: 2) == []
+  expect objections_to(List.filled(12, Size(0)), brush: 3) == [:needs_more_brush]
+}
+
+test "a place is buried by what any one of its cells gains, and not by what was there" {
+  // A tower slumps onto the second cell in a windless storm, and raises it from 4 to 7.
+  OldModel.storms.answer_next([RawStorm { bearing: 0, speed: 0 }])
+  OldModel.run_season.answer_next(SeasonEnd { heights: [12, 7, 4], blown_in: 0, blown_out: 0 })
+  trial = lying([15, 4, 4]).next_season()
+
+  well = Place { name: "Well", cells: [2, 1], buried_at: 3 }
+  expect is_buried(well, trial)
+  expect not is_buried(Place { ..well, buried_at: 4 }, trial)
+  expect not is_buried(Place { ..well, cells: [0, 2] }, trial)
+  expect objections(Site { ..two_fields(), fields: [], places: [well] }, trial, trial)
+    == [:buries_place(well)]
+}
