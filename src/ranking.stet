@@ -1,0 +1,68 @@
+// Puts the plans in order, and picks the one to recommend.
+import ./study { Study }
+import ./verdict { Objection, is_allowed, slabs_on_fields }
+
+// `plan` is the plan's position in the site file.
+pub data Entry { plan: Size, sand_on_fields: Int, brush: Size, objections: List<Objection> }
+
+pub data Ranking { entries: List<Entry>, unfenced_sand: Int, recommended: Size? }
+
+spec fn sand_under(study: Study, plan: Size) -> Int {
+  study.fenced.get(plan).map(trial => slabs_on_fields(study.site, trial)) else 0
+}
+
+spec fn may_build(study: Study, plan: Size) -> Bool {
+  plan < study.fenced.size and is_allowed(study.site, study.fenced[plan], study.unfenced)
+}
+
+spec fn is_worth_building(study: Study, plan: Size) -> Bool {
+  may_build(study, plan) and sand_under(study, plan) < slabs_on_fields(study.site, study.unfenced)
+}
+
+spec fn is_true_to(study: Study, entry: Entry) -> Bool {
+  entry.plan < study.fenced.size
+    and entry.sand_on_fields == sand_under(study, entry.plan)
+    and entry.objections.is_empty() == may_build(study, entry.plan)
+}
+
+// Plans that are ruled out come last. A tie goes to the plan that needs less brush, and then to the
+// one that's first in the file.
+pub fn rank(study: Study) -> Ranking {
+  claim result.entries.size == study.site.plans.size
+  claim every entry in result.entries { is_true_to(study, entry) }
+
+  // The recommended plan buries nothing, and no allowed plan leaves less sand on the fields.
+  claim if result.recommended is some(best) {
+    is_worth_building(study, best) and every other in 0..study.fenced.size {
+      if may_build(study, other) { sand_under(study, best) <= sand_under(study, other) }
+    }
+  }
+
+  // If any plan is worth building, one is recommended.
+  claim if result.recommended is none {
+    every plan in 0..study.fenced.size { not is_worth_building(study, plan) }
+  }
+
+  entries = List
+    .filled_by(study.fenced.size, plan => judge(study, plan))
+    .sorted_by(entry => (not entry.objections.is_empty(), entry.sand_on_fields, entry.brush))
+  unfenced_sand = verdict.sand_on_fields(study.site, study.unfenced)
+  Ranking { recommended: recommend(entries, unfenced_sand), entries, unfenced_sand }
+}
+
+fn judge(study: Study, plan: Size) -> Entry {
+  claim result.plan == plan and is_true_to(study, result)
+
+  trial = study.fenced[plan]
+  Entry {
+    plan,
+    sand_on_fields: verdict.sand_on_fields(study.site, trial),
+    brush: trial.land.brush(),
+    objections: verdict.objections(study.site, trial, study.unfenced),
+  }
+}
+
+fn recommend(ranked: [Entry], unfenced_sand: Int) -> Size? {
+  best = try ranked.first()
+  if best.objections.is_empty() and best.sand_on_fields < unfenced_sand { best.plan } else { none }
+}

@@ -1,0 +1,50 @@
+import ./site
+
+// The land is bare, so all of its sand blows in over the north and east edges in one harmattan.
+// `hook` fences both of those edges, and `half_hook` only the east.
+const half_hook = `{"from": [9, 0], "to": [9, 9]}`
+const hook = `{"from": [0, 0], "to": [9, 0]}, ` + half_hook
+
+// A fence in the downwind corner, which can't reach the field.
+const stub = `{"from": [0, 9], "to": [0, 9]}`
+
+fn ranked(plans: [Str], places: Str = "", brush: Size = 99) -> Ranking {
+  entries = List.filled_by(plans.size, at => "\{\"name\": \"{at}\", \"fences\": [{plans[at]}]}")
+  bare = List.filled(10, List.filled(10, 0))
+  source = """
+    \{"columns": 10, "rows": 10, "terrain": \{"surveyed": {bare}}, "seed": 1, "seasons": 1,
+    "brush": {brush}, "fields": [\{"name": "Millet", "from": [2, 2], "to": [7, 7]}],
+    "places": [{places}], "plans": [{entries.join(", ")}]}
+    """
+  rank(study.run(site.parse(source)))
+}
+
+fn Ranking.order(self) -> List<Size> { @entries.map(entry => entry.plan) }
+
+test "the plan that keeps the most sand off is first, and is recommended" {
+  ranking = ranked(["", hook, half_hook])
+  expect ranking.order() == [1, 2, 0] and ranking.recommended == 1
+  expect ranking.entries[2].sand_on_fields == ranking.unfenced_sand
+}
+
+test "the best plan comes last if it buries a well" {
+  ranking = ranked(["", hook, half_hook], places: `{"name": "Well", "from": [1, 0]}`)
+  expect ranking.order() == [2, 0, 1] and ranking.recommended == 2
+  expect ranking.entries[2].objections is [:buries_place(_)]
+}
+
+test "so does one that there isn't brush for" {
+  ranking = ranked([hook, half_hook], brush: 10)
+  expect ranking.order() == [1, 0] and ranking.recommended == 1
+}
+
+test "nothing is recommended if every plan is ruled out, or none helps" {
+  expect ranked([hook, half_hook], brush: 0).recommended is none
+  expect ranked([""]).recommended is none
+}
+
+test "a tie goes to less brush, and then to the earlier plan" {
+  ranking = ranked(["{half_hook}, {stub}", half_hook, half_hook])
+  expect ranking.entries[0].sand_on_fields == ranking.entries[2].sand_on_fields
+  expect ranking.order() == [1, 2, 0] and ranking.recommended == 1
+}
