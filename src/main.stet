@@ -1,9 +1,10 @@
-// dunes SITE
+// dunes SITE MAPS
 //
-// Tries each fence plan in a site file on both dune models, and ranks the plans.
+// Tries each fence plan in a site file on both dune models, ranks the plans, and draws their maps.
 import cli
 import io
 import system
+import ./page
 import ./ranking
 import ./report
 import ./site
@@ -17,9 +18,10 @@ claim before ranking.rank(_) { Trial.next_season never failed }
 // Ranks plans for brush fences by how much sand they keep off the fields.
 data Options {
   site: cli.File,  // a JSON file with the land, the fields, the marked places and the plans
+  maps: cli.File,  // the HTML file to write, with maps from before and after each plan
 }
 
-Options is cli.Cli { site as "SITE" }
+Options is cli.Cli { site as "SITE", maps as "MAPS" }
 
 table Cause       | exit_code: u8 {
   models_parted   | 1
@@ -30,11 +32,17 @@ table Cause       | exit_code: u8 {
 
 type Failure { cause: Cause, message: Text }
 
-fn read_site(file: cli.File) -> site.Site {
-  source = io.read(file.path()) catch e { fail Failure { cause: :bad_input, message: "{e}" } }
+fn read_site(options: Options) -> site.Site {
+  source = io.read(options.site.path()) catch e {
+    fail Failure { cause: :bad_input, message: "{e}" }
+  }
+
   site.parse(source) catch e {
     fail match e {
-      site.Invalid(invalid) => Failure { cause: :bad_input, message: "{file}: {invalid.message}" }
+      site.Invalid(invalid) => Failure {
+        cause: :bad_input,
+        message: "{options.site}: {invalid.message}",
+      }
       site.BadTerrain(_) => Failure {
         cause: :bad_rust_answer,
         message: "the Rust model invented impossible terrain",
@@ -54,9 +62,24 @@ fn try_plans(site: site.Site) -> Study {
   }
 }
 
+fn refuse_to_overwrite_site(options: Options) {
+  is_same = io.is_same_file(options.site.path(), options.maps.path()) catch e {
+    fail Failure { cause: :bad_input, message: "{e}" }
+  }
+
+  if is_same {
+    fail Failure { cause: :bad_input, message: "the maps would replace the site file" }
+  }
+}
+
 fn run(options: Options) {
-  results = try_plans(read_site(options.site))
+  refuse_to_overwrite_site(options)
+  results = try_plans(read_site(options))
   ranked = ranking.rank(results)
+  io.save(options.maps.path(), page.html(results, ranked).text()) catch e {
+    fail Failure { cause: :lost_output, message: "the maps weren't saved: {e}" }
+  }
+
   io.write_stdout(report.text(results, ranked)) catch e {
     fail Failure { cause: :lost_output, message: "the output is incomplete: {e}" }
   }

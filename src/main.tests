@@ -1,6 +1,7 @@
 // These tests run main with the real Rust model, and a fake disk.
 import system { FakeDisk, FakeEnv, FakeLog, FakeStdout }
 import ./old_model { OldModel, RawStorm }
+import ./picture
 
 const village: [u8] = embed "../examples/village.json"
 const village_report: [u8] = embed "../test/expected/village.txt"
@@ -12,7 +13,7 @@ with Env = FakeEnv.new(),
 
 fn run_on(source: [u8]) -> u8 {
   Fs.files["site.json"] = source
-  Env.arguments = ["site.json"]
+  Env.arguments = ["site.json", "maps.html"]
   main()
 }
 
@@ -46,7 +47,7 @@ test "a mismatch halts the ranking, and shows the season and the place" {
   answers[14].heights[48 * 9 + 35] += 1
   for answer in answers { OldModel.run_season.answer_next(answer) }
 
-  expect run_on(village) == 1 and Stdout.out == ""
+  expect run_on(village) == 1 and Stdout.out == "" and not Fs.files.has("maps.html")
   expect Log.lines == [
     "dunes: no ranking, because the models parted in season 3 (rains of year 1), under the plan "
       + "\"Long slant\": at [35, 9], the height in slabs is {height} in Stet and {height + 1} in Rust",
@@ -69,4 +70,29 @@ test "so does bad terrain" {
 test "a mistake in the site file is reported" {
   expect run_on(village.replace("[21, 20]", "[48, 20]")) == 2 and Stdout.out == ""
   expect Log.lines[0].contains(`"the well" has the point [48, 20]`)
+}
+
+fn saved_maps() -> Text { Fs.files["maps.html"].utf8_lossy() }
+
+test "each plan has two maps, and the well is red only after the plan that buries it" {
+  expect run_on(village) == 0
+  sections = saved_maps().split_text("<section>").list()[1..]
+  expect sections.map(section => section.count("<figure>")) == [2, 2, 2, 2, 2, 2]
+  expect sections[0].starts_with("<h3>Long slant (recommended)</h3>")
+  expect sections[4].starts_with("<h3>Close hook (ruled out)</h3>")
+
+  red_outline = "stroke=\"{picture.buried_place_color}\""
+  expect sections.map(section => section.count(red_outline)) == [0, 0, 0, 0, 1, 0]
+  expect not sections[4].cut_text("</figure>").0.contains(red_outline)
+}
+
+test "a name can't put markup in the maps" {
+  expect run_on(village.replace("the well", "<b>").replace("Long slant", "<b>")) == 0
+  expect saved_maps().contains("&lt;b&gt;") and not saved_maps().contains("<b>")
+}
+
+test "the maps never replace the site file" {
+  Fs.files["site.json"] = village
+  Env.arguments = ["site.json", "site.json"]
+  expect main() == 2 and Fs.files["site.json"] == village
 }

@@ -19,10 +19,14 @@ expect_text() {
 }
 
 here=$(dirname "$0")
-expect_exit 0 "$PROGRAM" "$here/../examples/village.json"
+expect_exit 0 "$PROGRAM" "$here/../examples/village.json" maps.html
 diff "$here/expected/village.txt" out
+expect_text maps.html 'Long slant (recommended)'
 
-expect_exit 2 "$PROGRAM" missing
+expect_exit 3 "$PROGRAM" "$here/../examples/village.json" nowhere/maps.html
+expect_text err "the maps weren't saved"
+
+expect_exit 2 "$PROGRAM" missing maps.html
 expect_text err 'no such file or folder'
 
 expect_exit 0 "$PROGRAM" --help

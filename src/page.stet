@@ -1,0 +1,93 @@
+// The report as one HTML file that needs no network, with maps from before and after each plan.
+import markup
+import ./picture { Shade }
+import ./ranking { Ranking }
+import ./report
+import ./study { Study }
+import ./trial { Trial }
+
+const style: Html = embed "style.html"
+
+pub fn html(study: Study, ranking: Ranking) -> Html {
+  var sections = List<Html>()
+  for entry in ranking.entries {
+    status = if ranking.recommended == entry.plan {
+      " (recommended)"
+    } else if entry.objections.is_empty() {
+      ""
+    } else {
+      " (ruled out)"
+    }
+
+    name = study.site.plans[entry.plan].name
+    sections.push(before_and_after(study, name + status, study.fenced[entry.plan]))
+  }
+
+  sections.push(before_and_after(study, report.unfenced_name, study.unfenced))
+
+  var conclusions = List<Html>()
+  for sentence in report.conclusions(study, ranking) { conclusions.push("<p>{sentence}</p>") }
+
+  """
+    <!doctype html>
+    <html lang="en"><meta charset="utf-8"><meta name="viewport" content="width=device-width">
+    <title>Dunes season by season</title>
+    {style}
+    <h1>Dunes season by season</h1>
+    <p>{report.agreement(study)}</p>
+    <h2>Sand on the fields at the end, in cubic meters</h2>
+    {table_of(report.ranking_rows(study, ranking))}
+    {conclusions}
+    <h2>Maps</h2>
+    <p>North is up, and a cell is 2 m square.</p>
+    {legend()}
+    {sections}
+    <h2>All of the sand, in cubic meters</h2>
+    {table_of(report.budget_rows(study, ranking))}
+    </html>
+
+    """
+}
+
+fn before_and_after(study: Study, heading: Str, trial: Trial) -> Html {
+  after = "After {trial.seasons_run.with_noun("season", "seasons")}"
+  start = Trial.start(trial.land, trial.seed)
+  """
+    <section><h3>{heading}</h3>
+    <figure>{picture.draw(study.site, start, "Before")}<figcaption>Before</figcaption></figure>
+    <figure>{picture.draw(study.site, trial, after)}<figcaption>{after}</figcaption></figure>
+    </section>
+    """
+}
+
+fn legend() -> Html {
+  sand = Shade.all.map(shade => key(shade.color, shade.label))
+  marks = [
+    key(picture.fence_color, "fence"),
+    key(picture.buried_fence_color, "buried fence"),
+    key(picture.field_color, "field"),
+    key(picture.place_color, "marked place"),
+    key(picture.buried_place_color, "marked place that was buried at some time"),
+  ]
+
+  "<p>Depth of sand, from: {sand}</p><p>{marks[..]}</p>"
+}
+
+fn key(color: Str, label: Str) -> Html {
+  "<span class='key'><svg width='14' height='14'><rect width='14' height='14' fill='{color}'/></svg> {label}</span> "
+}
+
+// The first row has the headings.
+fn table_of(rows: [List<Text>]) -> Html {
+  var lines = List<Html>()
+  for at, row in rows {
+    var cells = List<Html>()
+    for cell in row {
+      cells.push(if at == 0 { "<th>{cell}</th>" } else { "<td>{cell}</td>" })
+    }
+
+    lines.push("<tr>{cells}</tr>")
+  }
+
+  "<table>{lines}</table>"
+}
