@@ -1,0 +1,30 @@
+#!/bin/sh
+# Runs the largest grid through the built program, with invented dunes and with the tallest cliff.
+set -eu
+
+# Prints a site with this terrain, for this many seasons.
+site() {
+  cat <<END
+{"columns": 256, "rows": 256, "terrain": $1, "seed": 18446744073709551615, "seasons": $2,
+ "brush": 511, "fields": [{"name": "Millet", "from": [60, 150], "to": [120, 200]}],
+ "places": [{"name": "Well", "from": [0, 255]}],
+ "plans": [{"name": "Slant", "fences": [{"from": [0, 0], "to": [255, 255]}]}]}
+END
+}
+
+# Both models have to agree, and the sand has to add up for the plan and for no fences.
+check() {
+  "$PROGRAM" site.json maps.html > out
+  tail -n 2 out | awk '$(NF-3) + $(NF-2) - $(NF-1) == $NF { good++ } END { exit good != 2 }'
+  test "$(grep -c '<figure>' maps.html)" = 4
+}
+
+site '{"invented": 1}' 12 > site.json
+check
+
+cliff=$(awk 'BEGIN {
+  for (x = 0; x < 256; x++) row = row (x ? "," : "") (x < 128 ? 0 : 400)
+  for (y = 0; y < 256; y++) printf "%s[%s]", (y ? "," : ""), row
+}')
+site "{\"surveyed\": [$cliff]}" 1 > site.json
+check
