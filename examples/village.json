@@ -10,7 +10,7 @@
     {"name": "Issa's millet", "from": [20, 25], "to": [27, 30]}
   ],
   "places": [
-    {"name": "the well", "from": [21, 20]},
+    {"name": "the well", "from": [20, 19]},
     {"name": "the school", "from": [2, 27], "to": [4, 29], "buried_at": 4}
   ],
   "plans": [

@@ -19,17 +19,17 @@ fn run_on(source: [u8]) -> u8 {
 
 test "the example is ranked, and the plan that buries the well isn't recommended" {
   expect run_on(village) == 0 and Stdout.out == village_report
-  expect Stdout.out.contains("Recommended: Long slant.")
+  expect Stdout.out.contains("Recommended: North wall.")
   expect Stdout.out.contains("Ruled out: Close hook buries the well.")
 }
 
 test "that plan would win if the well weren't marked" {
-  expect run_on(village.replace(`{"name": "the well", "from": [21, 20]},`, "")) == 0
+  expect run_on(village.replace(`{"name": "the well", "from": [20, 19]},`, "")) == 0
   expect Stdout.out.contains("Recommended: Close hook.")
 }
 
 test "a place that's buried anyway is said to be" {
-  expect run_on(village.replace("[21, 20]}", `[25, 10], "to": [40, 25]}`)) == 0
+  expect run_on(village.replace("[20, 19]}", `[25, 10], "to": [40, 25]}`)) == 0
   expect Stdout.out.contains("No plan is recommended, as every one is ruled out.")
   expect Stdout.out.contains("Long slant leaves the well buried, as it would be with no fences.")
 }
@@ -68,22 +68,22 @@ test "so does bad terrain" {
 }
 
 test "a mistake in the site file is reported" {
-  expect run_on(village.replace("[21, 20]", "[48, 20]")) == 2 and Stdout.out == ""
+  expect run_on(village.replace("[20, 19]", "[48, 20]")) == 2 and Stdout.out == ""
   expect Log.lines[0].contains(`"the well" has the point [48, 20]`)
 }
 
 fn saved_maps() -> Text { Fs.files["maps.html"].utf8_lossy() }
 
-test "each plan has two maps, and the well is red only after the plan that buries it" {
+test "each plan has two maps, and the well is red only after the plans that bury it" {
   expect run_on(village) == 0
   sections = saved_maps().split_text("<section>").list()[1..]
   expect sections.map(section => section.count("<figure>")) == [2, 2, 2, 2, 2, 2]
-  expect sections[0].starts_with("<h3>Long slant (recommended)</h3>")
-  expect sections[4].starts_with("<h3>Close hook (ruled out)</h3>")
+  expect sections[0].starts_with("<h3>North wall (recommended)</h3>")
+  expect sections[3].starts_with("<h3>Close hook (ruled out)</h3>")
 
   red_outline = "stroke=\"{picture.buried_place_color}\""
-  expect sections.map(section => section.count(red_outline)) == [0, 0, 0, 0, 1, 0]
-  expect not sections[4].cut_text("</figure>").0.contains(red_outline)
+  expect sections.map(section => section.count(red_outline)) == [0, 0, 0, 1, 1, 0]
+  expect not sections[3].cut_text("</figure>").0.contains(red_outline)
 }
 
 test "a name can't put markup in the maps" {

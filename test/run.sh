@@ -21,7 +21,7 @@ expect_text() {
 here=$(dirname "$0")
 expect_exit 0 "$PROGRAM" "$here/../examples/village.json" maps.html
 diff "$here/expected/village.txt" out
-expect_text maps.html 'Long slant (recommended)'
+expect_text maps.html 'North wall (recommended)'
 
 expect_exit 3 "$PROGRAM" "$here/../examples/village.json" nowhere/maps.html
 expect_text err "the maps weren't saved"
