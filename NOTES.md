@@ -17,3 +17,21 @@
    the brush for.
 5. A wind that makes no sense never moves any sand in the new model.
 6. The same site file always gives the same answer, and every plan faces the same weather and luck.
+
+## Other rules
+- A plan's score is all of the sand lying on the fields after the last season, including any that
+  was there at first.
+- A tie goes to the plan that needs less brush, and then to the one that's first in the file.
+- A plan that's ruled out is still run, drawn and listed, after the others and with no rank.
+- A plan that does no better than no fences isn't recommended.
+- A marked place counts as buried if it was after any storm, even if the wind later uncovered it.
+- A slanting fence is a staircase of cells that share sides, and each takes one unit of brush. Fences
+  of one plan that cross share their cell. A fence may run over a field or a marked place.
+- Sand doesn't slump over the edge of the map.
+- Different counts of sand crossing the edge are a mismatch too, even if the heights agree.
+- If several cells differ in the first bad season, the one shown is the first row by row from the
+  north-west, in the first run that differs. No fences is run first, then the plans in file order.
+- A run that gives no ranking prints no report, and leaves any older maps file as it was. The maps
+  never replace the site file.
+- A site needs a field and a plan. Two plans can't share a name, whatever its case, and nor can two
+  of the fields and places. A name in the JSON that the format doesn't have is an error.
