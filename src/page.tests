@@ -1,0 +1,166 @@
+// These tests read the page as a manager would. They paint each map, look its colors up in the
+// legend, and compare every cell with what the Rust model says is there.
+import html as html_reader
+import ./land { Land }
+import ./old_model { OldModel }
+import ./site
+
+// It's wider than it's high, and has every shade. The tower slumps over the well and over one end
+// of Wall's fence. The plans are ranked in another order than the file's.
+fn dune_field(seed: u64, seasons: Int) -> Study {
+  study.run(site.parse("""
+    \{"columns": 8, "rows": 6, "seed": {seed}, "seasons": {seasons}, "brush": 5,
+    "terrain": \{"surveyed": [
+      [0, 1, 2, 3, 4, 7, 0, 200], [8, 11, 12, 19, 20, 0, 0, 0], [0, 0, 0, 0, 0, 0, 0, 0],
+      [0, 0, 0, 0, 0, 0, 0, 0], [0, 0, 1, 0, 0, 0, 0, 0], [0, 0, 0, 0, 0, 2, 0, 0]]},
+    "fields": [\{"name": "Millet", "from": [1, 4], "to": [3, 5]}],
+    "places": [\{"name": "Well", "from": [7, 1]},
+      \{"name": "School", "from": [0, 2], "to": [0, 3], "buried_at": 50}],
+    "plans": [
+      \{"name": "Hedge", "fences": [\{"from": [1, 3], "to": [4, 3]}]},
+      \{"name": "Wall", "fences": [\{"from": [6, 0], "to": [6, 5]}]}]}
+    """))
+}
+
+fn page_of(results: Study) -> Text { html(results, ranking.rank(results)).text() }
+
+// Returns the source inside each element that starts with exactly this tag.
+fn contents(source: Str, tag: Str) -> List<Str> {
+  closing = "</{tag.cut(' ').0}>"
+  source.split_text("<{tag}>").list()[1..].map(rest => rest.cut_text(closing).0)
+}
+
+fn tags(source: Str, name: Str) -> List<html_reader.Tag> {
+  html_reader.tokens(source)
+    .filter_map(token => if token is :start(tag) and tag.name == name { copy tag } else { none })
+}
+
+fn words(source: Str) -> List<Text> {
+  html_reader.tokens(source).filter_map(token => if token is :text(text) and not text.is_blank() {
+    copy text.trim()
+  } else {
+    none
+  })
+}
+
+fn attribute(tag: html_reader.Tag, name: Str) -> Text { tag.get(name) else panic("no {name}") }
+fn number(text: Str) -> Int { text.to_int() else panic("{text} isn't a number") }
+
+// Returns what the legend says that each color means.
+fn legend_of(page: Str) -> Map<Text, Text> {
+  Map.of(
+    contents(page, "span class='key'"),
+    entry => (attribute(tags(entry, "rect")[0], "fill"), words(entry).join("")),
+  )
+}
+
+// Paints a map's paths in order, and returns the meaning of the color that ends up on each cell.
+fn painted(page: Str, figure: Str) -> List<Text> {
+  meanings = legend_of(page)
+  var cells: List<Text> = List.filled(8 * 6, "unpainted")
+  for path in tags(figure, "path") {
+    for run in attribute(path, "d").split('M').list()[1..] {
+      [x, y, width, ..] = run.split_in(ascii_set(" hv")).list() else panic("not a run")
+      expect run == "{x} {y}h{width}v1h-{width}z" and number(x) + number(width) <= 8
+      for offset in 0..number(width) {
+        cells[number(y) * 8 + number(x) + offset] = meanings[attribute(path, "fill")]
+      }
+    }
+  }
+
+  cells
+}
+
+table depth_label(slabs: Int) -> Str {
+  0       => "bare"
+  1       => "0.25 m"
+  2..=3   => "0.5 m"
+  4..=7   => "1 m"
+  8..=11  => "2 m"
+  12..=19 => "3 m"
+  else    => "5 m or more"
+}
+
+// What should be on each cell, going by the Rust model alone.
+fn expected(ground: Land, seed: u64, seasons: Size) -> List<Text> {
+  var heights = copy ground.first_heights
+  for season in 0..seasons {
+    heights = OldModel.run_season(ground, heights, seed, season).heights.map(slabs => Size(slabs))
+  }
+
+  List.filled_by(heights.size, cell => if not ground.fences[cell] {
+    copy depth_label(heights[cell])
+  } else if heights[cell] - ground.first_heights[cell] >= 6 {
+    "buried fence"
+  } else {
+    "fence"
+  })
+}
+
+type FewSeasons = Int where 1 <= it <= 5
+
+test "every cell of a plan's maps has that plan's sand and fences, before and after" (
+  seed: u64,
+  seasons: FewSeasons,
+) {
+  results = dune_field(seed, seasons)
+  page = page_of(results)
+  lands = results.site.plans + [site.Plan { name: "No fences", land: results.site.unfenced }]
+  sections = contents(page, "section")
+  expect sections.size == 3
+  for plan in lands {
+    section = sections.first_where(it => it.starts_with("<h3>{plan.name}")) else panic("not drawn")
+    [before, after] = contents(section, "figure") else panic("a plan has two maps")
+    expect contents(before, "figcaption") == ["Before"]
+    expect contents(after, "figcaption")[0].starts_with("After {seasons} season")
+    expect painted(page, before) == expected(plan.land, seed, 0)
+    expect painted(page, after) == expected(plan.land, seed, seasons)
+  }
+}
+
+test "that site has every shade, both kinds of fence, and its plans out of order" {
+  page = page_of(dune_field(1, 4))
+  expect contents(page, "h3") == ["Wall (ruled out)", "Hedge (ruled out)", "No fences"]
+  expect Set.of(contents(page, "figure").flat_map(figure => painted(page, figure))).size == 7 + 2
+}
+
+// Returns each outline's meaning, and its left, top, width and height in pixels.
+fn outlines(page: Str, figure: Str) -> List<(Text, List<Int>)> {
+  tags(figure, "rect").map(
+    rect => (
+      copy legend_of(page)[attribute(rect, "stroke")],
+      ["x", "y", "width", "height"].map(name => number(attribute(rect, name))),
+    )
+  )
+}
+
+test "the outlines and the axes line up with the sand's cells, which are 64 pixels here" {
+  page = page_of(dune_field(1, 4))
+  at = each(0..6)
+  figure = contents(page, "figure")[at]
+  expect attribute(tags(figure, "g")[0], "transform") == "scale(64)"
+  expect figure.contains(`viewBox="-26 -26 564 436"`)
+
+  well = if at % 2 == 0 { "marked place" } else { "marked place that was buried at some time" }
+  expect outlines(page, figure) == [
+    ("field", [64, 256, 192, 128]),
+    (well, [448, 64, 64, 64]),
+    ("marked place", [0, 128, 64, 128]),
+  ]
+
+  expect words(figure)[1..8] == ["Millet", "Well", "School", "0", "5", "0", "5"]
+  expect tags(figure, "text").map(label => "{attribute(label, "x")} {attribute(label, "y")}")
+    == ["160 397", "480 141", "32 269", "32 -6", "352 -6", "-13 36", "-13 356"]
+}
+
+test "the page has the report's tables and conclusions" {
+  results = dune_field(1, 4)
+  ranked = ranking.rank(results)
+  page = page_of(results)
+  rows = report.ranking_rows(results, ranked) + report.budget_rows(results, ranked)
+  expect contents(page, "tr").map(row => words(row))
+    == rows.map(row => row.filter(cell => not cell.is_empty()))
+
+  between_table_and_maps = contents(page.replace("</table>", "<h2>"), "h2")[1]
+  expect words(between_table_and_maps) == report.conclusions(results, ranked)
+}
