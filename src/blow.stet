@@ -26,11 +26,25 @@ type Draw = lift | flight | arrival | arrival_flight
 pub fn blow(edit sand: Sand, land: Land, storm: Storm, dice: Dice) {
   claim sand.first_total == old sand.first_total
 
+  // A slab only moves by a flight, which starts one step upwind of the first point that it passes.
+  // So one that's counted in came over an edge that faces the wind. One that's counted out flew
+  // all the way to an edge, as `landing` claims.
+  claim before Sand.carry(_, from, to) {
+    last landing(land.grid, _, storm.from, x, y, _) returned to
+      and from == land.grid.cell_at(x - storm.from.step_east, y - storm.from.step_south)
+      and (from is not none or land.grid.cell_at(x, y) is not none)
+      and landing.calls.size == Sand.carry.calls.size + 1
+  }
+
   (grid, wind) = (land.grid, storm.from)
   surfaces = survey(land, sand.heights, wind)
   strength = lift_chance(storm.speed)
   for y in 0..grid.rows {
+    invariant landing.calls.size == Sand.carry.calls.size
+
     for x in 0..grid.columns {
+      invariant landing.calls.size == Sand.carry.calls.size
+
       cell = y * grid.columns + x
       luck = dice.fork(cell)
       if luck.fork(Int(Draw.lift)).chance(strength * surfaces[cell].lift / 4) {
@@ -80,11 +94,38 @@ table surface(is_in_shadow: Bool, has_fence: Bool, has_crop: Bool, has_sand: Boo
   _    | _    | _    | false => :bare
 }
 
+spec fn downwind(grid: Grid, wind: Compass, x: Int, y: Int, hops: Int) -> Int? {
+  (east, south) = (x + hops * wind.step_east, y + hops * wind.step_south)
+  if 0 <= east < grid.columns and 0 <= south < grid.rows {
+    south * grid.columns + east
+  } else {
+    none
+  }
+}
+
+spec fn flies_on(surfaces: [Surface], over: Int?, dice: Dice) -> Bool {
+  over is some(cell) and surfaces.get(cell) is some(below) and not dice.chance(below.grip)
+}
+
 // Follows a slab downwind from the first point that it may land on. None means that it left the
 // map.
 fn landing(grid: Grid, surfaces: [Surface], wind: Compass, x: Int, y: Int, dice: Dice) -> Size? {
+  // It flies over each cell that doesn't catch it, and stops at the first point that does, or
+  // that's off the map.
+  claim any hops: Size {
+    result == downwind(grid, wind, x, y, hops)
+      and not flies_on(surfaces, result, dice.fork(hops))
+      and every hop in 0..hops {
+        flies_on(surfaces, downwind(grid, wind, x, y, hop), dice.fork(hop))
+      }
+  }
+
   var hop: Size = 0
   loop {
+    invariant every passed in 0..hop {
+      flies_on(surfaces, downwind(grid, wind, x, y, passed), dice.fork(passed))
+    }
+
     cell = try grid.cell_at(x + hop * wind.step_east, y + hop * wind.step_south)
     if dice.fork(hop).chance(surfaces[cell].grip) { return cell }
     hop += 1

@@ -51,3 +51,25 @@ test "a slab that's lifted from the last cell leaves the map" (seed: u64) {
   pile = after_storm(strip("#..", [0, 0, 5]), gale, seed)
   expect pile.heights[2] == 4 and pile.blown_out == 1
 }
+
+test "fences all around a dune keep it on the map, whichever way the gale blows" (
+  seed: u64,
+  from: Compass,
+) {
+  // The dune is in the middle, and the fences are one cell in from the edge.
+  map = Grid { columns: 7, rows: 7 }
+  rings = List.filled_by(49, cell => max((cell % 7 - 3).abs(), (cell / 7 - 3).abs()))
+  ground = Land {
+    grid: map,
+    first_heights: rings.map(ring => Size(if ring < 2 { 5 } else { 0 })),
+    crops: List.filled(49, false),
+    fences: rings.map(ring => ring == 2),
+  }
+
+  // What leaves is only what blew in and went past the fences, as it would with no dune.
+  bare = Land { ..ground, first_heights: List.filled(49, Size(0)) }
+  storm = Storm { ..gale, from }
+  pile = after_storm(ground, storm, seed)
+  expect pile.blown_out == after_storm(bare, storm, seed).blown_out
+  expect pile.blown_in == if from.bearing % 90 == 0 { 7 } else { 13 }
+}

@@ -17,6 +17,10 @@ pub fn Grid.cell_at(self, x: Int, y: Int) -> Size? {
 
 pub fn Grid.point_of(self, cell: Size) -> Point { Point { x: cell % @columns, y: cell / @columns } }
 
+pub spec fn Grid.share_a_side(self, a: Int, b: Int) -> Bool {
+  (a % @columns - b % @columns).abs() + (a / @columns - b / @columns).abs() == 1
+}
+
 // Returns the cells of the rectangle that has these two at opposite corners.
 pub fn Grid.rectangle(self, corner: Size, opposite: Size) -> List<Size> {
   (a, b) = (@point_of(corner), @point_of(opposite))

@@ -25,6 +25,9 @@ pub fn Sand.carry(edit self, from: Size?, to: Size?) {
   claim @first_total == old @first_total and @heights.size == (old @heights).size
   claim @blown_in == old @blown_in + if from is none { 1 } else { 0 }
   claim @blown_out == old @blown_out + if to is none { 1 } else { 0 }
+  claim every cell, height in old @heights {
+    @heights[cell] == height - (if from == cell { 1 } else { 0 }) + (if to == cell { 1 } else { 0 })
+  }
 
   if from is some(cell) { @heights[cell] -= 1 } else { @blown_in += 1 }
   if to is some(cell) { @heights[cell] += 1 } else { @blown_out += 1 }

@@ -10,6 +10,11 @@ pub fn settle(edit sand: Sand, grid: Grid) {
   claim sand.first_total == old sand.first_total
   claim sand.blown_in == old sand.blown_in and sand.blown_out == old sand.blown_out
 
+  // A slab only slides to a cell that shares a side with its own.
+  claim before Sand.carry(_, from, to) {
+    from is some(upper) and to is some(lower) and grid.share_a_side(upper, lower)
+  }
+
   var has_moved = true
   while has_moved {
     has_moved = false

@@ -64,6 +64,10 @@ pub fn Trial.next_season(self) -> Trial {
 
   claim if succeeds { is_at_least(result.peaks, @peaks) }
 
+  // Sand only moves by wind and by slumping, and each of those claims where a slab may go.
+  claim never uses Sand.carry except [blow.blow, slump.settle]
+  claim never uses Sand.new
+
   season = @seasons_run
   var sand = copy @sand, peaks = copy @peaks
   for number, storm in wind.storms_of(@seed, season) {
