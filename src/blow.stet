@@ -24,7 +24,7 @@ type Draw = lift | flight | arrival | arrival_flight
 // Every slab sees the surfaces as they were when the storm began, so the order of the cells doesn't
 // matter, and each slab can land as soon as it's lifted.
 pub fn blow(edit sand: Sand, land: Land, storm: Storm, dice: Dice) {
-  claim sand.first_total == old sand.first_total
+  claim sand.first_total == old sand.first_total and sand.heights.size == old sand.heights.size
 
   // A slab only moves by a flight, which starts one step upwind of the first point that it passes.
   // So one that's counted in came over an edge that faces the wind. One that's counted out flew

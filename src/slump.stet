@@ -7,7 +7,7 @@ const steepest_step = 5  // In slabs from one cell to the next, which is 32 degr
 // The result depends on the order of the slides, so this keeps the Rust model's order. It sweeps
 // the cells by number, and slides at most one slab off each in a sweep.
 pub fn settle(edit sand: Sand, grid: Grid) {
-  claim sand.first_total == old sand.first_total
+  claim sand.first_total == old sand.first_total and sand.heights.size == old sand.heights.size
   claim sand.blown_in == old sand.blown_in and sand.blown_out == old sand.blown_out
 
   // A slab only slides to a cell that shares a side with its own.

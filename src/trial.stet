@@ -7,7 +7,7 @@ import ./land { Land }
 import ./old_model { OldModel, SeasonEnd }
 import ./sand { Sand }
 import ./slump
-import ./wind
+import ./wind { Storm }
 
 pub type Trial {
   pub readonly land: Land,
@@ -21,6 +21,7 @@ pub type Trial {
 }
   // The sand on the map is what the land began with, plus what blew in, less what blew out.
   claim @sand.heights.sum() == @land.first_heights.sum() + @sand.blown_in - @sand.blown_out
+  claim @sand.heights.size == @land.grid.size()
   claim is_at_least(@peaks, @sand.heights)
 
 spec fn is_at_least(upper: [Size], lower: [Size]) -> Bool {
@@ -38,7 +39,8 @@ pub data Mismatch { season: Size, difference: Difference }
 
 pub fn Trial.start(land: Land, seed: u64) -> Trial {
   claim result.land == land and result.seed == seed and result.seasons_run == 0
-  claim result.sand.heights == land.first_heights
+  claim result.sand.heights == land.first_heights and result.peaks == land.first_heights
+  claim result.sand.blown_in == 0 and result.sand.blown_out == 0
 
   Trial {
     land,
@@ -64,18 +66,25 @@ pub fn Trial.next_season(self) -> Trial {
 
   claim if succeeds { is_at_least(result.peaks, @peaks) }
 
+  // The only wind that moves sand is this seed's for this season, once all of it has been checked.
+  claim before Trial.weather(trial, storms) {
+    trial == self and last wind.storms_of(@seed, @seasons_run) returned storms
+  }
+
+  claim never uses blow.blow except [run_storm]
+  claim never uses run_storm except [Trial.weather]
+
+  // The new sand and peaks are the ones that those storms left.
+  claim if succeeds {
+    last Trial.weather returned left and result.sand == left.0 and result.peaks == left.1
+  }
+
   // Sand only moves by wind and by slumping, and each of those claims where a slab may go.
   claim never uses Sand.carry except [blow.blow, slump.settle]
   claim never uses Sand.new
 
   season = @seasons_run
-  var sand = copy @sand, peaks = copy @peaks
-  for number, storm in wind.storms_of(@seed, season) {
-    blow.blow(edit sand, @land, storm, Dice.for_storm(@seed, season, number))
-    slump.settle(edit sand, @land.grid)
-    peaks = higher_of(peaks, sand.heights)
-  }
-
+  (sand, peaks) = @weather(wind.storms_of(@seed, season))
   rust = OldModel.run_season(@land, @sand.heights, @seed, season)
   crossings = Crossings {
     blown_in: sand.blown_in - @sand.blown_in,
@@ -89,9 +98,59 @@ pub fn Trial.next_season(self) -> Trial {
   Trial { ..copy self, seasons_run: season + 1, sand, peaks }
 }
 
+// Returns the sand and the peaks after the next season's storms.
+fn Trial.weather(self, storms: [Storm]) -> (Sand, List<Size>) {
+  claim result.0.first_total == @sand.first_total and is_at_least(result.1, result.0.heights)
+
+  // Each storm blows once, in order, with luck that doesn't depend on the plan.
+  claim run_storm.calls.size == storms.size
+  claim before run_storm(_, land, storm, dice) {
+    land == @land
+      and storms.get(run_storm.calls.size) == storm
+      and dice == Dice.for_storm(@seed, @seasons_run, run_storm.calls.size)
+  }
+
+  // No burial is missed, and none is made up.
+  claim covers_every_storm(result.1, @peaks)
+  claim was_reached(result.1, @peaks)
+
+  var sand = copy @sand, peaks = copy @peaks
+  for number, storm in storms {
+    invariant run_storm.calls.size == number
+    invariant covers_every_storm(peaks, @peaks)
+    invariant was_reached(peaks, @peaks)
+
+    run_storm(edit sand, @land, storm, Dice.for_storm(@seed, @seasons_run, number))
+    peaks = higher_of(peaks, sand.heights)
+  }
+
+  (sand, peaks)
+}
+
+// No cell was deeper than its peak, either earlier or after one of these storms.
+spec fn covers_every_storm(peaks: [Size], earlier: [Size]) -> Bool {
+  is_at_least(peaks, earlier)
+    and every run_storm(sand) returned _ { is_at_least(peaks, sand.heights) }
+}
+
+// Each cell really was as deep as its peak, either earlier or after one of these storms.
+spec fn was_reached(peaks: [Size], earlier: [Size]) -> Bool {
+  every cell, peak in peaks {
+    earlier.get(cell) == peak or any run_storm(sand) returned _ { sand.heights.get(cell) == peak }
+  }
+}
+
+fn run_storm(edit sand: Sand, land: Land, storm: Storm, dice: Dice) {
+  claim blow.blow.calls.size == 1 and blow.blow(_, land, storm, dice) called
+
+  blow.blow(edit sand, land, storm, dice)
+  slump.settle(edit sand, land.grid)
+}
+
 fn higher_of(peaks: [Size], heights: [Size]) -> List<Size> {
   require peaks.size == heights.size
   claim is_at_least(result, peaks) and is_at_least(result, heights)
+  claim every cell, peak in result { peak == peaks[cell] or peak == heights[cell] }
 
   List.filled_by(peaks.size, cell => max(peaks[cell], heights[cell]))
 }
