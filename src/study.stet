@@ -22,6 +22,17 @@ spec fn have_run(trials: [Trial], site: Site, seasons: Int) -> Bool {
     and every at, plan in site.plans { has_run(trials[at], plan.land, site.seed, seasons) }
 }
 
+// Whether this run is next, after this many. In each season, the land with no fences goes first,
+// and then the plans in the file's order.
+spec fn has_turn(site: Site, trial: Trial, name: Str?, runs_done: Int) -> Bool {
+  turn = runs_done - trial.seasons_run * (site.plans.size + 1)
+  if turn == 0 {
+    name is none and trial.land == site.unfenced
+  } else {
+    site.plans.get(turn - 1) is some(plan) and name == plan.name and trial.land == plan.land
+  }
+}
+
 // `plan` is the name of the plan that was being tried, or none for the land with no fences.
 pub data Parted { plan: Text?, mismatch: Mismatch }
 
@@ -29,10 +40,26 @@ pub data Parted { plan: Text?, mismatch: Mismatch }
 pub fn run(site: Site) -> Study {
   claim if succeeds { result.site == site and Trial.next_season never failed }
 
+  // The runs take turns, none is skipped, and none follows a failure. So when one fails, all of the
+  // earlier seasons have agreed for every plan, and so has this season for the earlier plans.
+  claim before advance(trial, plan) {
+    advance never failed and has_turn(site, trial, plan, advance.calls.size)
+  }
+
+  claim never uses Trial.next_season except [advance]
+
+  // The mismatch that's reported is that run's.
+  claim if fails Parted(parted) {
+    any advance(trial, plan) failed Parted(found) {
+      parted == found and parted.plan == plan and parted.mismatch.season == trial.seasons_run
+    }
+  }
+
   var unfenced = Trial.start(site.unfenced, site.seed)
   var fenced = site.plans.map(plan => Trial.start(plan.land, site.seed))
   for season in 0..site.seasons {
     invariant has_run(unfenced, site.unfenced, site.seed, season) and have_run(fenced, site, season)
+    invariant advance never failed and advance.calls.size == season * (site.plans.size + 1)
 
     unfenced = advance(unfenced, none)
     fenced = List.filled_by(fenced.size, at => advance(fenced[at], site.plans[at].name))
@@ -44,6 +71,14 @@ pub fn run(site: Site) -> Study {
 fn advance(trial: Trial, plan: Str?) -> Trial {
   claim if succeeds {
     has_run(result, trial.land, trial.seed, trial.seasons_run + 1)
+  }
+
+  claim if fails Parted(parted) {
+    parted.plan == plan
+      and parted.mismatch.season == trial.seasons_run
+      and any Trial.next_season(tried) failed Mismatch(found) {
+        tried == trial and found == parted.mismatch
+      }
   }
 
   trial.next_season() catch Mismatch(mismatch) { fail Parted { plan, mismatch } }

@@ -79,6 +79,21 @@ pub fn Trial.next_season(self) -> Trial {
     last Trial.weather returned left and result.sand == left.0 and result.peaks == left.1
   }
 
+  // A mismatch is real, is in this season, and has each model's own numbers.
+  claim if fails Mismatch(mismatch) {
+    mismatch.season == @seasons_run
+      and last Trial.weather returned left
+      and last OldModel.run_season(@land, @sand.heights, @seed, @seasons_run) returned rust
+      and is_first_difference(
+        mismatch.difference,
+        @land.grid,
+        left.0.heights,
+        left.0.blown_in - @sand.blown_in,
+        left.0.blown_out - @sand.blown_out,
+        rust,
+      )
+  }
+
   // Sand only moves by wind and by slumping, and each of those claims where a slab may go.
   claim never uses Sand.carry except [blow.blow, slump.settle]
   claim never uses Sand.new
@@ -155,20 +170,41 @@ fn higher_of(peaks: [Size], heights: [Size]) -> List<Size> {
   List.filled_by(peaks.size, cell => max(peaks[cell], heights[cell]))
 }
 
+// The place that's reported is the first that differs, reading row by row. The edge comes last.
+spec fn is_first_difference(
+  difference: Difference,
+  map: grid.Grid,
+  heights: [Size],
+  blown_in: Int,
+  blown_out: Int,
+  rust: SeasonEnd,
+) -> Bool {
+  match difference {
+    :height(at, in_stet, in_rust) => {
+      cell = at.y * map.columns + at.x
+      0 <= at.x < map.columns
+        and heights.get(cell) == in_stet
+        and rust.heights.get(cell) == in_rust
+        and in_stet != in_rust
+        and heights[..cell] == rust.heights[..cell]
+    }
+    :cell_count(in_stet, in_rust) =>
+      in_stet == heights.size and in_rust == rust.heights.size and in_stet != in_rust
+    :crossings(in_stet, in_rust) => heights == rust.heights
+      and (in_stet.blown_in, in_stet.blown_out) == (blown_in, blown_out)
+      and (in_rust.blown_in, in_rust.blown_out) == (rust.blown_in, rust.blown_out)
+      and in_stet != in_rust
+  }
+}
+
 fn compare(map: grid.Grid, heights: [Size], crossings: Crossings, rust: SeasonEnd) -> Difference? {
   claim (result is none)
     == (heights == rust.heights
       and crossings.blown_in == rust.blown_in
       and crossings.blown_out == rust.blown_out)
 
-  // The place that's reported is the first that differs, reading row by row.
-  claim if result is some(:height(at, in_stet, in_rust)) {
-    spec cell = at.y * map.columns + at.x
-    0 <= at.x < map.columns
-      and heights[..cell] == rust.heights[..cell]
-      and in_stet == heights[cell]
-      and in_rust == rust.heights[cell]
-      and in_stet != in_rust
+  claim if result is some(difference) {
+    is_first_difference(difference, map, heights, crossings.blown_in, crossings.blown_out, rust)
   }
 
   if heights.size != rust.heights.size { return :cell_count(heights.size, rust.heights.size) }
