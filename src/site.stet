@@ -1,7 +1,7 @@
 // The site file: the land, what's on it, and the managers' plans. README.md describes the format.
 import json { Json }
 import unicode
-import ./grid { Grid, Side }
+import ./grid { Grid, Point, Side }
 import ./land { Land }
 import ./old_model { OldModel }
 
@@ -43,14 +43,47 @@ pub data Place { name: Text, cells: List<Size>, buried_at: Positive }
 
 pub data Plan { name: Text, land: Land }
 
-pub data Site {
-  unfenced: Land,
-  seed: u64,
-  seasons: Positive,
-  brush: Size,
-  fields: List<Field>,
-  places: List<Place>,
-  plans: List<Plan>,
+// Only `parse` makes one.
+pub type Site {
+  pub readonly unfenced: Land,
+  pub readonly seed: u64,
+  pub readonly seasons: Positive,
+  pub readonly brush: Size,
+  pub readonly fields: List<Field>,
+  pub readonly places: List<Place>,
+  pub readonly plans: List<Plan>,
+}
+  // Every field and place is on the map.
+  claim every field in @fields { is_on_map(field.cells, @unfenced.grid) }
+  claim every place in @places { is_on_map(place.cells, @unfenced.grid) }
+  // Millet grows on the fields and nowhere else, and no cell's sand counts for two of them.
+  claim is_planted(@unfenced.crops, @fields) and are_apart(@fields)
+  // A plan's land differs from the unfenced land only in its fences.
+  claim not @unfenced.fences.has(true)
+  claim every plan in @plans { is_same_ground(plan.land, @unfenced) }
+
+spec fn is_on_map(cells: [Size], map: Grid) -> Bool {
+  cells.size > 0 and every cell in cells { cell < map.size() }
+}
+
+spec fn is_planted(crops: [Bool], fields: [Field]) -> Bool {
+  every cell, has_crop in crops {
+    has_crop == any field in fields { field.cells.has(cell) }
+  }
+}
+
+spec fn are_apart(fields: [Field]) -> Bool {
+  every at, field in fields {
+    every earlier in fields[..at] {
+      every cell in field.cells { not earlier.cells.has(cell) }
+    }
+  }
+}
+
+spec fn is_same_ground(land: Land, other: Land) -> Bool {
+  land.grid == other.grid
+    and land.first_heights == other.first_heights
+    and land.crops == other.crops
 }
 
 pub data Invalid { message: Text }
@@ -59,7 +92,64 @@ pub data Invalid { message: Text }
 pub data BadTerrain {}
 
 pub fn parse(source: [u8]) -> Site {
-  file = json.decode_strict<SiteFile>(source) catch e { fail Invalid { message: "{e}" } }
+  // The site has all that the file gives it, where the file puts it, and nothing else.
+  claim if succeeds {
+    last json.decode_strict<SiteFile>(source) returned file and is_site_of(result, file)
+  }
+
+  read_site(json.decode_strict<SiteFile>(source) catch e { fail Invalid { message: "{e}" } })
+}
+
+spec fn is_site_of(site: Site, file: SiteFile) -> Bool {
+  map = site.unfenced.grid
+  (map.columns, map.rows) == (file.columns, file.rows)
+    and (site.seed, site.seasons, site.brush) == (file.seed, file.seasons, file.brush)
+    and is_terrain_of(site.unfenced.first_heights, file.terrain, map)
+    and site.fields.size == file.fields.size
+    and site.places.size == file.places.size
+    and site.plans.size == file.plans.size
+    and (every at, entry in file.fields { is_field_of(site.fields[at], entry, map) })
+    and (every at, entry in file.places { is_place_of(site.places[at], entry, map) })
+    and (every at, entry in file.plans { is_plan_of(site.plans[at], entry, map) })
+}
+
+spec fn is_terrain_of(heights: [Size], terrain: Terrain, map: Grid) -> Bool {
+  match terrain {
+    :invented(seed) =>
+      last OldModel.invent_terrain(seed, map) returned invented and heights == invented
+    :surveyed(rows) => (every row in rows { row.size == map.columns })
+      and heights == rows.flat_map(row => row.map(depth => Size(depth)))
+  }
+}
+
+fn as_point(pair: (Int, Int)) -> Point { Point { x: pair.0, y: pair.1 } }
+
+spec fn is_field_of(field: Field, entry: FieldEntry, map: Grid) -> Bool {
+  field.name == entry.name
+    and map.is_rectangle(field.cells, as_point(entry.from), as_point(entry.to))
+}
+
+spec fn is_place_of(place: Place, entry: PlaceEntry, map: Grid) -> Bool {
+  place.name == entry.name
+    and place.buried_at == entry.buried_at
+    and map.is_rectangle(place.cells, as_point(entry.from), as_point(entry.to else entry.from))
+}
+
+spec fn is_plan_of(plan: Plan, entry: PlanEntry, map: Grid) -> Bool {
+  plan.name == entry.name and every cell, has_fence in plan.land.fences {
+    has_fence == any fence in entry.fences { runs_over(fence, cell, map) }
+  }
+}
+
+spec fn runs_over(fence: FenceEntry, cell: Int, map: Grid) -> Bool {
+  map.cell_at(fence.from.0, fence.from.1) is some(from)
+    and map.cell_at(fence.to.0, fence.to.1) is some(to)
+    and map.line(from, to).has(cell)
+}
+
+fn read_site(file: SiteFile) -> Site {
+  claim if succeeds { is_site_of(result, file) }
+
   if file.fields.is_empty() { fail Invalid { message: "there are no fields to protect" } }
   if file.plans.is_empty() { fail Invalid { message: "there are no plans to rank" } }
   check_names(file.fields.map(field => field.name) + file.places.map(place => place.name))
@@ -95,6 +185,8 @@ fn check_names(names: [Name]) {
 }
 
 fn read_terrain(map: Grid, terrain: Terrain) -> List<Size> {
+  claim if succeeds { is_terrain_of(result, terrain, map) }
+
   match terrain {
     :invented(seed) => {
       heights = OldModel.invent_terrain(seed, map)
@@ -113,6 +205,8 @@ fn read_terrain(map: Grid, terrain: Terrain) -> List<Size> {
 
 // Fields can't overlap, or the sand on a shared cell would count twice.
 fn plant(map: Grid, fields: [Field]) -> List<Bool> {
+  claim if succeeds { is_planted(result, fields) and are_apart(fields) }
+
   var crops = List.filled(map.size(), false)
   for field in fields {
     for cell in field.cells {
@@ -128,20 +222,36 @@ fn plant(map: Grid, fields: [Field]) -> List<Bool> {
 }
 
 fn read_field(map: Grid, entry: FieldEntry) -> Field {
+  claim if succeeds {
+    is_field_of(result, entry, map) and is_on_map(result.cells, map)
+  }
+
   cells = map.rectangle(locate(map, entry.name, entry.from), locate(map, entry.name, entry.to))
   Field { name: entry.name, cells }
 }
 
 fn read_place(map: Grid, entry: PlaceEntry) -> Place {
+  claim if succeeds {
+    is_place_of(result, entry, map) and is_on_map(result.cells, map)
+  }
+
   to = entry.to else entry.from
   cells = map.rectangle(locate(map, entry.name, entry.from), locate(map, entry.name, to))
   Place { name: entry.name, cells, buried_at: entry.buried_at }
 }
 
 fn read_plan(unfenced: Land, entry: PlanEntry) -> Plan {
+  proved require not unfenced.fences.has(true)
+  claim if succeeds { is_same_ground(result.land, unfenced) }
+  claim if succeeds { is_plan_of(result, entry, unfenced.grid) }
+
   map = unfenced.grid
   var fences = unfenced.fences
-  for fence in entry.fences {
+  for at, fence in entry.fences {
+    invariant every cell, has_fence in fences {
+      has_fence == any built in entry.fences[..at] { runs_over(built, cell, map) }
+    }
+
     for cell in map.line(locate(map, entry.name, fence.from), locate(map, entry.name, fence.to)) {
       fences[cell] = true
     }

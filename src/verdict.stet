@@ -8,10 +8,9 @@ const cells_per_burying_slab = 5
 pub type Objection = buries_place(Place) | buries_field(Field) | needs_more_brush
 
 // What the claims mean. These are written from the rules in NOTES.md, apart from the code below.
-spec fn depth(heights: [Size], cell: Size) -> Int { heights.get(cell) else 0 }
-
+// A field or a place that isn't all on the map is never spared, so the 0 here can't allow a plan.
 spec fn slabs_on(field: Field, trial: Trial) -> Int {
-  field.cells.sum(cell => depth(trial.sand.heights, cell))
+  field.cells.sum(cell => trial.sand.heights.get(cell) else 0)
 }
 
 pub spec fn slabs_on_fields(site: Site, trial: Trial) -> Int {
@@ -20,12 +19,16 @@ pub spec fn slabs_on_fields(site: Site, trial: Trial) -> Int {
 
 spec fn spares_place(place: Place, trial: Trial) -> Bool {
   every cell in place.cells {
-    depth(trial.peaks, cell) < depth(trial.land.first_heights, cell) + place.buried_at
+    trial.peaks.get(cell) is some(peak)
+      and trial.land.first_heights.get(cell) is some(first)
+      and peak < first + place.buried_at
   }
 }
 
 spec fn spares_field(field: Field, trial: Trial, unfenced: Trial) -> Bool {
-  25 * (slabs_on(field, trial) - slabs_on(field, unfenced)) < 5 * field.cells.size
+  (every cell in field.cells {
+    cell < trial.sand.heights.size and cell < unfenced.sand.heights.size
+  }) and 25 * (slabs_on(field, trial) - slabs_on(field, unfenced)) < 5 * field.cells.size
 }
 
 pub spec fn is_allowed(site: Site, trial: Trial, unfenced: Trial) -> Bool {
@@ -36,6 +39,7 @@ pub spec fn is_allowed(site: Site, trial: Trial, unfenced: Trial) -> Bool {
 
 pub fn sand_on(field: Field, trial: Trial) -> Int {
   claim result == slabs_on(field, trial)
+  claim every cell in field.cells { cell < trial.sand.heights.size }
 
   var total = 0
   for cell in field.cells { total += trial.sand.heights[cell] }

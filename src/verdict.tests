@@ -17,9 +17,19 @@ fn lying(heights: [Size], brush: Size = 0) -> Trial { Trial.start(strip(heights,
 const near = Field { name: "Near", cells: [0, 1, 2, 3, 4] }
 const far = Field { name: "Far", cells: [5, 6, 7, 8, 9, 10] }
 
+fn strip_site(heights: [Size], fields: Str, places: Str = "") -> Site {
+  site.parse("""
+    \{"columns": {heights.size}, "rows": 1, "terrain": \{"surveyed": [{heights}]}, "seed": 1,
+    "seasons": 1, "brush": 2, "fields": [{fields}], "places": [{places}],
+    "plans": [\{"name": "Nothing", "fences": []}]}
+    """)
+}
+
 fn two_fields() -> Site {
-  unfenced = strip(List.filled(12, Size(1)))
-  Site { unfenced, seed: 1, seasons: 1, brush: 2, fields: [near, far], places: [], plans: [] }
+  strip_site(
+    List.filled(12, Size(1)),
+    `{"name": "Near", "from": [0, 0], "to": [4, 0]}, {"name": "Far", "from": [5, 0], "to": [10, 0]}`,
+  )
 }
 
 fn objections_to(heights: [Size], brush: Size = 0) -> List<Objection> {
@@ -49,6 +59,12 @@ test "a place is buried by what any one of its cells gains, and not by what was 
   expect is_buried(well, trial)
   expect not is_buried(Place { ..well, buried_at: 4 }, trial)
   expect not is_buried(Place { ..well, cells: [0, 2] }, trial)
-  expect objections(Site { ..two_fields(), fields: [], places: [well] }, trial, trial)
-    == [:buries_place(well)]
+
+  with_well = strip_site(
+    [15, 4, 4],
+    `{"name": "Millet", "from": [0, 0], "to": [0, 0]}`,
+    `{"name": "Well", "from": [2, 0], "to": [1, 0]}`,
+  )
+
+  expect objections(with_well, trial, trial) == [:buries_place(Place { ..well, cells: [1, 2] })]
 }
