@@ -1,6 +1,6 @@
 // Puts the plans in order, and picks the one to recommend.
 import ./study { Study }
-import ./verdict { Objection, is_allowed, slabs_on_fields }
+import ./verdict { Objection, is_allowed, is_founded, slabs_on_fields }
 
 // `plan` is the plan's position in the site file.
 pub data Entry { plan: Size, sand_on_fields: Int, brush: Size, objections: List<Objection> }
@@ -23,6 +23,18 @@ spec fn is_true_to(study: Study, entry: Entry) -> Bool {
   entry.plan < study.fenced.size
     and entry.sand_on_fields == sand_under(study, entry.plan)
     and entry.objections.is_empty() == may_build(study, entry.plan)
+    and entry.brush == study.fenced[entry.plan].land.fences.count(has_fence => has_fence)
+    and every objection: Objection {
+      entry.objections.has(objection)
+        == is_founded(objection, study.site, study.fenced[entry.plan], study.unfenced)
+    }
+}
+
+spec fn goes_before(a: Entry, b: Entry) -> Bool {
+  if a.objections.is_empty() != b.objections.is_empty() { return a.objections.is_empty() }
+  if a.sand_on_fields != b.sand_on_fields { return a.sand_on_fields < b.sand_on_fields }
+  if a.brush != b.brush { return a.brush < b.brush }
+  a.plan < b.plan
 }
 
 // Plans that are ruled out come last. A tie goes to the plan that needs less brush, and then to the
@@ -30,6 +42,18 @@ spec fn is_true_to(study: Study, entry: Entry) -> Bool {
 pub fn rank(study: Study) -> Ranking {
   claim result.entries.size == study.site.plans.size
   claim every entry in result.entries { is_true_to(study, entry) }
+  claim result.unfenced_sand == slabs_on_fields(study.site, study.unfenced)
+
+  // Every plan is listed once, in that order, and only the first can be recommended.
+  claim every plan in 0..study.site.plans.size {
+    any entry in result.entries { entry.plan == plan }
+  }
+
+  claim every at in 1..result.entries.size {
+    goes_before(result.entries[at - 1], result.entries[at])
+  }
+
+  claim if result.recommended is some(best) { result.entries.first()?.plan == best }
 
   // The recommended plan buries nothing, and no allowed plan leaves less sand on the fields.
   claim if result.recommended is some(best) {

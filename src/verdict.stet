@@ -37,6 +37,14 @@ pub spec fn is_allowed(site: Site, trial: Trial, unfenced: Trial) -> Bool {
     and (every field in site.fields { spares_field(field, trial, unfenced) })
 }
 
+pub spec fn is_founded(objection: Objection, site: Site, trial: Trial, unfenced: Trial) -> Bool {
+  match objection {
+    :buries_place(place) => site.places.has(place) and not spares_place(place, trial)
+    :buries_field(field) => site.fields.has(field) and not spares_field(field, trial, unfenced)
+    :needs_more_brush => trial.land.fences.count(has_fence => has_fence) > site.brush
+  }
+}
+
 pub fn sand_on(field: Field, trial: Trial) -> Int {
   claim result == slabs_on(field, trial)
   claim every cell in field.cells { cell < trial.sand.heights.size }
@@ -70,12 +78,33 @@ fn is_sacrificed(field: Field, trial: Trial, unfenced: Trial) -> Bool {
 pub fn objections(site: Site, trial: Trial, unfenced: Trial) -> List<Objection> {
   claim result.is_empty() == is_allowed(site, trial, unfenced)
 
+  // Every reason that's given is true, and no true one is left out.
+  claim every objection: Objection {
+    result.has(objection) == is_founded(objection, site, trial, unfenced)
+  }
+
   var found = List<Objection>()
-  for place in site.places {
+  for at, place in site.places {
+    invariant every done in site.places[..at] {
+      spares_place(done, trial) or found.has(:buries_place(done))
+    }
+
+    invariant every objection in found { is_founded(objection, site, trial, unfenced) }
+
     if is_buried(place, trial) { found.push(:buries_place(place)) }
   }
 
-  for field in site.fields {
+  for at, field in site.fields {
+    invariant every done in site.places {
+      spares_place(done, trial) or found.has(:buries_place(done))
+    }
+
+    invariant every done in site.fields[..at] {
+      spares_field(done, trial, unfenced) or found.has(:buries_field(done))
+    }
+
+    invariant every objection in found { is_founded(objection, site, trial, unfenced) }
+
     if is_sacrificed(field, trial, unfenced) { found.push(:buries_field(field)) }
   }
 
