@@ -72,7 +72,32 @@ fn refuse_to_overwrite_site(options: Options) {
   }
 }
 
+spec fn is_this_run(results: Study, ranked: ranking.Ranking) -> Bool {
+  last study.run returned studied
+    and studied == results
+    and last ranking.rank(results) returned made
+    and made == ranked
+}
+
 fn run(options: Options) {
+  // The study is of the site file that was named.
+  claim before study.run(studied) {
+    last io.read(options.site.path()) returned source and last site.parse(source) returned studied
+  }
+
+  // All that's printed or saved is the report and the maps for that study and its ranking. So after
+  // a mismatch there's no report, and older maps are left alone.
+  claim before report.text(results, ranked) { is_this_run(results, ranked) }
+  claim before page.html(results, ranked) { is_this_run(results, ranked) }
+  claim before io.write_stdout(bytes) { last report.text returned text and bytes == text.bytes }
+  claim before io.save(path, bytes) {
+    path == options.maps.path() and last page.html returned html and bytes == html.text().bytes
+  }
+
+  claim never uses Stdout except [io.write_stdout]
+  claim never uses files except [files.read, io.save]
+  claim if succeeds { io.save returned _ and io.write_stdout returned _ }
+
   refuse_to_overwrite_site(options)
   results = try_plans(read_site(options))
   ranked = ranking.rank(results)

@@ -96,3 +96,20 @@ test "the maps never replace the site file" {
   Env.arguments = ["site.json", "site.json"]
   expect main() == 2 and Fs.files["site.json"] == village
 }
+
+test "a run that gives no ranking leaves older maps as they were" {
+  Fs.files["maps.html"] = "older maps"
+  OldModel.storms.answer_next(List.filled(124, RawStorm { bearing: 45, speed: 9 }))
+  expect run_on(village) == 4
+  expect Log.lines[0].ends_with("gave 124 storms, and a season has room for 123")
+
+  OldModel.storms.answer_next([])  // The Rust model has its storms, and this one has none.
+  expect run_on(village) == 1
+  expect Log.lines[1].contains("parted in season 1 (harmattan of year 1), with no fences")
+  expect saved_maps() == "older maps" and Stdout.out == ""
+}
+
+test "a report that couldn't be printed isn't a success" {
+  Stdout.lost = true
+  expect run_on(village) == 3 and Log.lines[0].contains("the output is incomplete")
+}

@@ -8,7 +8,7 @@ import ./trial { Trial }
 
 const style: Html = embed "style.html"
 
-pub fn html(study: Study, ranking: Ranking) -> Html {
+pub fn html(study: Study, ranking: Ranking) -> Html uses nothing {
   var sections = List<Html>()
   for entry in ranking.entries {
     status = if ranking.recommended == entry.plan {

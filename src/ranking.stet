@@ -39,7 +39,7 @@ spec fn goes_before(a: Entry, b: Entry) -> Bool {
 
 // Plans that are ruled out come last. A tie goes to the plan that needs less brush, and then to the
 // one that's first in the file.
-pub fn rank(study: Study) -> Ranking {
+pub fn rank(study: Study) -> Ranking uses nothing {
   claim result.entries.size == study.site.plans.size
   claim every entry in result.entries { is_true_to(study, entry) }
   claim result.unfenced_sand == slabs_on_fields(study.site, study.unfenced)

@@ -8,7 +8,7 @@ import ./wind
 
 pub const unfenced_name = "No fences"
 
-pub fn text(study: Study, ranking: Ranking) -> Text {
+pub fn text(study: Study, ranking: Ranking) -> Text uses nothing {
   parts = [
     agreement(study) + "\n",
     "Sand on the fields at the end, in cubic meters:\n" + aligned(ranking_rows(study, ranking)),

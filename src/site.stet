@@ -91,7 +91,7 @@ pub data Invalid { message: Text }
 // The Rust model invented a map of the wrong size, or with an impossible depth of sand.
 pub data BadTerrain {}
 
-pub fn parse(source: [u8]) -> Site {
+pub fn parse(source: [u8]) -> Site uses OldModel {
   // The site has all that the file gives it, where the file puts it, and nothing else.
   claim if succeeds {
     last json.decode_strict<SiteFile>(source) returned file and is_site_of(result, file)

@@ -55,6 +55,10 @@ test "a misspelled name can't leave a well unprotected" {
   expect complaint("places", "plaices").contains("plaices")
 }
 
+test "nor can a second list of places" {
+  expect complaint(`"plans"`, `"places": [], "plans"`).contains("appears twice")
+}
+
 test "invented terrain comes from Rust, and is checked" {
   invented = small.replace(survey, `{"invented": 9}`)
   expect parse(invented).unfenced.first_heights

@@ -1,5 +1,6 @@
 // Tries every plan, and the land with no fences, through all of the site's seasons.
 import ./land { Land }
+import ./old_model { OldModel }
 import ./site { Site }
 import ./trial { Mismatch, Trial }
 
@@ -37,7 +38,7 @@ spec fn has_turn(site: Site, trial: Trial, name: Str?, runs_done: Int) -> Bool {
 pub data Parted { plan: Text?, mismatch: Mismatch }
 
 // All plans go through a season before any starts the next, so a mismatch is the earliest of all.
-pub fn run(site: Site) -> Study {
+pub fn run(site: Site) -> Study uses OldModel {
   claim if succeeds { result.site == site and Trial.next_season never failed }
 
   // The runs take turns, none is skipped, and none follows a failure. So when one fails, all of the

@@ -1,4 +1,4 @@
-import ./old_model { OldModel, SeasonEnd }
+import ./old_model { SeasonEnd }
 
 fn two_plans() -> Site {
   site.parse("""
@@ -15,6 +15,13 @@ test "a plan with no fences has exactly the luck of the unfenced land" {
   expect study.fenced[0] == study.unfenced
   expect study.fenced[1].sand != study.unfenced.sand
   expect run(two_plans()) == study
+}
+
+test "the Rust tables give every plan the same storms in a season" {
+  _ = run(two_plans())
+  storms = OldModel.storms.calls.filter_map(call => call.result)
+  expect storms.size == 9
+  for at in 0..9 { expect storms[at] == storms[at - at % 3] }
 }
 
 test "the Rust model is asked about every plan in every season, a season at a time" {

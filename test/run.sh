@@ -23,6 +23,10 @@ expect_exit 0 "$PROGRAM" "$here/../examples/village.json" maps.html
 diff "$here/expected/village.txt" out
 expect_text maps.html 'North wall (recommended)'
 
+# A second run gives the same maps, byte for byte.
+expect_exit 0 "$PROGRAM" "$here/../examples/village.json" again.html
+cmp maps.html again.html
+
 expect_exit 3 "$PROGRAM" "$here/../examples/village.json" nowhere/maps.html
 expect_text err "the maps weren't saved"
 
