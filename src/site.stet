@@ -142,6 +142,7 @@ spec fn is_plan_of(plan: Plan, entry: PlanEntry, map: Grid) -> Bool {
 }
 
 spec fn runs_over(fence: FenceEntry, cell: Int, map: Grid) -> Bool {
+  opaque
   map.cell_at(fence.from.0, fence.from.1) is some(from)
     and map.cell_at(fence.to.0, fence.to.1) is some(to)
     and map.line(from, to).has(cell)
@@ -252,12 +253,22 @@ fn read_plan(unfenced: Land, entry: PlanEntry) -> Plan {
       has_fence == any built in entry.fences[..at] { runs_over(built, cell, map) }
     }
 
-    for cell in map.line(locate(map, entry.name, fence.from), locate(map, entry.name, fence.to)) {
-      fences[cell] = true
-    }
+    build_fence(edit fences, map, entry.name, fence)
   }
 
   Plan { name: entry.name, land: Land { ..unfenced, fences } }
+}
+
+fn build_fence(edit fences: [Bool], map: Grid, plan: Str, fence: FenceEntry) {
+  claim if succeeds {
+    every cell, has_fence in fences {
+      has_fence == ((old fences)[cell] or runs_over(fence, cell, map))
+    }
+  }
+
+  for cell in map.line(locate(map, plan, fence.from), locate(map, plan, fence.to)) {
+    fences[cell] = true
+  }
 }
 
 fn locate(map: Grid, owner: Str, point: (Int, Int)) -> Size {

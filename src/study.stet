@@ -72,6 +72,7 @@ pub fn run(site: Site) -> Study uses OldModel {
 fn advance(trial: Trial, plan: Str?) -> Trial {
   claim if succeeds {
     has_run(result, trial.land, trial.seed, trial.seasons_run + 1)
+      and Trial.next_season never failed
   }
 
   claim if fails Parted(parted) {
