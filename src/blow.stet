@@ -43,8 +43,6 @@ pub fn blow(edit sand: Sand, land: Land, storm: Storm, dice: Dice) {
     invariant landing.calls.size == Sand.carry.calls.size
 
     for x in 0..grid.columns {
-      invariant landing.calls.size == Sand.carry.calls.size
-
       cell = y * grid.columns + x
       luck = dice.fork(cell)
       if luck.fork(Int(Draw.lift)).chance(strength * surfaces[cell].lift / 4) {

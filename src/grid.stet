@@ -43,7 +43,6 @@ pub fn Grid.rectangle(self, corner: Size, opposite: Size) -> List<Size> {
   (a, b) = (@point_of(corner), @point_of(opposite))
   var cells = List<Size>()
   for y in min(a.y, b.y)..=max(a.y, b.y) {
-    invariant every cell in cells { cell < y * @columns }
     invariant every cell in cells {
       is_between(cell % @columns, a.x, b.x) and is_between(cell / @columns, a.y, b.y)
     }
@@ -73,7 +72,6 @@ pub fn Grid.line(self, one_end: Size, other_end: Size) -> List<Size> {
   var cells: List<Size> = [first], across = 0, down = 0
   while across < width or down < height {
     invariant 0 <= across <= width and 0 <= down <= height and cells.size == across + down + 1
-    invariant cells[0] == first
     invariant cells[across + down] / @columns == top.y + down
     invariant cells[across + down] % @columns
       == if bottom.x < top.x { top.x - across } else { top.x + across }

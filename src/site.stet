@@ -248,13 +248,7 @@ fn read_plan(unfenced: Land, entry: PlanEntry) -> Plan {
 
   map = unfenced.grid
   var fences = unfenced.fences
-  for at, fence in entry.fences {
-    invariant every cell, has_fence in fences {
-      has_fence == any built in entry.fences[..at] { runs_over(built, cell, map) }
-    }
-
-    build_fence(edit fences, map, entry.name, fence)
-  }
+  for fence in entry.fences { build_fence(edit fences, map, entry.name, fence) }
 
   Plan { name: entry.name, land: Land { ..unfenced, fences } }
 }

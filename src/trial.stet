@@ -131,9 +131,8 @@ fn Trial.weather(self, storms: [Storm]) -> (Sand, List<Size>) {
 
   var sand = copy @sand, peaks = copy @peaks
   for number, storm in storms {
-    invariant run_storm.calls.size == number
-    invariant covers_every_storm(peaks, @peaks)
-    invariant was_reached(peaks, @peaks)
+    // The peaks are exact after every storm, and not just after the last.
+    invariant covers_every_storm(peaks, @peaks) and was_reached(peaks, @peaks)
 
     run_storm(edit sand, @land, storm, Dice.for_storm(@seed, @seasons_run, number))
     peaks = higher_of(peaks, sand.heights)
