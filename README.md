@@ -73,20 +73,48 @@ Each random choice is a hash of the seed, the season, the storm and the cell. So
 the same choices without sharing a generator, and every plan has the same weather and luck.
 
 ## What's proved, and what isn't
-Proved for every input, of the calls that return:
+The proofs hold for every input, of the calls that return. They don't rule out a crash, or show that
+a run ends. All of the Rust code is only tested, and so are the physics' chances, shadows and slopes.
 
-- After each season, the sand on the map is what it began with, plus what's counted as blown in,
-  less what's counted as blown out. That a slab is only counted when it reaches the edge is tested.
-- Plans are only ranked if each of them, and the land with no fences, ran every season with the same
-  seed, and each season's heights and edge counts equaled the Rust model's answer. The cell that's
-  picked for a mismatch is the first that differs. That its season is the earliest is tested.
-- The plan that's chosen to recommend is within the brush, adds less than 5 cm on average to any
-  field compared with no fences, and buries no marked place. Burial goes by a record of each cell's
-  deepest sand, which is proved to cover every season's end, and tested for the storms between.
-- No other such plan leaves less sand on the fields, and one is chosen if any beats no fences.
-- A season's wind is refused unless it has at most 123 storms, each of 0 to 60 m/s from one of the
-  eight compass points. Wind that passes is handed on unchanged.
+**Sand**
+- Proved: after each season, the sand on the map is what it began with, plus what's counted as blown
+  in, less what's counted as blown out. A slab that's counted in came over an edge that faces the
+  wind. One that's counted out flew over every cell on its way to an edge, and none caught it.
+  Slumping only moves a slab to a cell that shares a side with its own.
+- Only tested: which way each compass point blows, and which cells lift or catch a slab.
 
-That the two models agree isn't proved. It's checked on every run, and tested on generated land.
-Only tested are the physics itself, all of the Rust code, reading the site file (including which
-cells a field, place or fence covers), the order of the other plans, and the report and maps.
+**The two models**
+- Proved: nothing is ranked, reported or saved unless each plan, and the land with no fences, ran
+  every season, and each season's heights and edge counts equaled the Rust model's answer.
+- Proved: the mismatch that's found is real, and is the first, by season, then by plan, and then row
+  by row. It holds that season, that plan's name and each model's own numbers.
+- Checked on every run, and tested on generated land: that the models do agree.
+- Only tested: putting a mismatch into words.
+
+**The site**
+- Proved: the site has the file's numbers, terrain, fields, places and plans. A field or a place has
+  exactly the cells between its corners, all on the map, and no two fields share a cell.
+- Proved: a plan's land differs from the land with no fences only in having that plan's fences. A
+  fence joins its ends with no gap, in as few cells as that takes.
+- Only tested: decoding the JSON, which files are accepted or refused, and that a fence is straight.
+
+**The ranking**
+- Proved: the plan that's chosen to recommend is within the brush, adds less than 5 cm on average to
+  any field compared with no fences, and buries no marked place. No other such plan leaves less sand
+  on the fields, and one is chosen if any beats no fences.
+- Proved: burial goes by exactly the most sand that each cell held, at first or after any storm.
+- Proved: the ranking has every plan once, in order, with every reason for ruling it out and no
+  false one.
+
+**Wind and luck**
+- Proved: a season's wind is refused unless it has at most 123 storms, each of 0 to 60 m/s from one
+  of the eight compass points. Only wind that passed moves sand. Each of its storms blows once,
+  unchanged and in order, with the same dice for every plan.
+- Checked by the compiler: the answer depends only on the site file and what the Rust code returns.
+- Only tested: that the Rust code gives the same storms whenever it's asked about a seed and season.
+
+**The report and the maps**
+- Proved: they're made from the ranking of the site file that was named.
+- Only tested: what they show, and the exit codes. The tests read each cell of the maps back through
+  the legend and compare it with the Rust model's sand, and try the report's conclusions on every
+  mix of three plans that help, do nothing or need too much brush.
