@@ -48,3 +48,17 @@ test "a tie goes to less brush, and then to the earlier plan" {
   expect ranking.entries[0].sand_on_fields == ranking.entries[2].sand_on_fields
   expect ranking.order() == [1, 2, 0] and ranking.recommended == 1
 }
+
+test "a fence on a ridge that slumps doesn't win by sheltering a field from far away" {
+  // The ridge falls from 40 slabs to about 15. Its fence is 27 cells upwind of the field.
+  ridge = List.filled(12, List.filled_by(40, x => if x == 35 { 40 } else { 0 }))
+  ranking = rank(study.run(site.parse("""
+    \{"columns": 40, "rows": 12, "terrain": \{"surveyed": {ridge}}, "seed": 1, "seasons": 4,
+    "brush": 12, "fields": [\{"name": "Millet", "from": [2, 4], "to": [8, 11]}], "places": [],
+    "plans": [
+      \{"name": "On the ridge", "fences": [\{"from": [35, 0], "to": [35, 11]}]},
+      \{"name": "Halfway", "fences": [\{"from": [22, 0], "to": [22, 11]}]}]}
+    """)))
+  expect ranking.entries.map(entry => entry.sand_on_fields) == [72, 75]
+  expect ranking.recommended == 1
+}
