@@ -20,6 +20,16 @@ pub fn Land.brush(self) -> Size { @fences.count(has_fence => has_fence) }
 // Returns the height of the fence's top, if the cell has one that sticks out of this much sand. A
 // buried fence does nothing until the wind uncovers it.
 pub fn Land.standing_fence(self, cell: Size, height: Size) -> Size? {
+  // However the sand has moved, no more than 1.5 m of fence sticks out of it, and a fence is never
+  // higher than it was built.
+  claim if result is some(top) {
+    height < top <= height + 6 and top <= @first_heights[cell] + 6
+  }
+
+  // It stands until 1.5 m of sand has gathered, and only gathered sand makes it any shorter.
+  claim (result is not none) == (@fences[cell] and height - @first_heights[cell] < 6)
+  claim if result is some(top) { top - height >= 6 - max(height - @first_heights[cell], 0) }
+
   top = @first_heights[cell] + fence_height
   if @fences[cell] and height < top { top } else { none }
 }
