@@ -27,6 +27,8 @@
 - A marked place counts as buried if it was after any storm, even if the wind later uncovered it.
 - A slanting fence is a staircase of cells that share sides, and each takes one unit of brush. Fences
   of one plan that cross share their cell. A fence may run over a field or a marked place.
+- A fence that has sunk rises again with the sand at its foot, as far as where it was built. It's
+  buried once its cell holds six slabs more than at first.
 - Sand doesn't slump over the edge of the map.
 - Different counts of sand crossing the edge are a mismatch too, even if the heights agree.
 - If several cells differ in the first bad season, the one shown is the first row by row from the

@@ -66,7 +66,7 @@ Each season has a few storms, drawn from the Rust model's wind tables. In each s
   of the time, on sand 30%, on millet 50% and at a fence 80%.
 - **Shelter.** A dune or a fence casts a shadow that drops one slab for each cell downwind. In a
   shadow nothing is lifted, and every slab lands. A fence is 1.5 m high and holds the sand at its
-  foot, but does nothing while it's buried.
+  foot against the wind. It sinks if that sand slumps away, and does nothing while it's buried.
 - **Slumping.** Sand slides until no cell is more than five slabs above the next.
 
 Each random choice is a hash of the seed, the season, the storm and the cell. So the two models make

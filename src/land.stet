@@ -18,7 +18,7 @@ pub data Land {
 pub fn Land.brush(self) -> Size { @fences.count(has_fence => has_fence) }
 
 // Returns the height of the fence's top, if the cell has one that sticks out of this much sand. A
-// buried fence does nothing until the wind uncovers it.
+// fence sinks with the sand that slides from under it, and does nothing while it's buried.
 pub fn Land.standing_fence(self, cell: Size, height: Size) -> Size? {
   // However the sand has moved, no more than 1.5 m of fence sticks out of it, and a fence is never
   // higher than it was built.
@@ -30,11 +30,11 @@ pub fn Land.standing_fence(self, cell: Size, height: Size) -> Size? {
   claim (result is not none) == (@fences[cell] and height - @first_heights[cell] < 6)
   claim if result is some(top) { top - height >= 6 - max(height - @first_heights[cell], 0) }
 
-  top = @first_heights[cell] + fence_height
+  top = min(@first_heights[cell], height) + fence_height
   if @fences[cell] and height < top { top } else { none }
 }
 
-test "a fence stands on the sand that it was built on, until that's six slabs deeper" {
+test "a fence sinks with its sand, and stands until that's six slabs deeper than at first" {
   land = Land {
     grid: Grid { columns: 2, rows: 1 },
     first_heights: [3, 3],
@@ -42,7 +42,8 @@ test "a fence stands on the sand that it was built on, until that's six slabs de
     fences: [true, false],
   }
 
-  expect land.standing_fence(0, 0) == 9 and land.standing_fence(0, 8) == 9
+  expect land.standing_fence(0, 0) == 6
+  expect land.standing_fence(0, 3) == 9 and land.standing_fence(0, 8) == 9
   expect land.standing_fence(0, 9) is none
   expect land.standing_fence(1, 0) is none
 }

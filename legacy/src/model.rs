@@ -108,7 +108,8 @@ impl Land<'_> {
         let mut distance = 1;
         while let Some(cell) = self.cell(x - distance * step.0, y - distance * step.1) {
             let top = if self.fence_stands(heights, cell) {
-                self.first_heights[cell] + FENCE_HEIGHT
+                // A fence sinks with the sand that slides from under it.
+                self.first_heights[cell].min(heights[cell]) + FENCE_HEIGHT
             } else {
                 heights[cell]
             };
