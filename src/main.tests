@@ -72,6 +72,18 @@ test "a mistake in the site file is reported" {
   expect Log.lines[0].contains(`"the well" has the point [48, 20]`)
 }
 
+test "the recommended plan can't be mistaken for the one that buries the well" {
+  // A browser shows two spaces as one.
+  expect run_on(village.replace("North wall", "Close  hook")) == 2 and Stdout.out == ""
+  expect Log.lines == [`dunes: site.json: the name "Close  hook" is used twice`]
+}
+
+test "nor for building nothing" {
+  expect run_on(village.replace("North wall", "No fences")) == 2 and Stdout.out == ""
+  expect Log.lines
+    == [`dunes: site.json: a plan can't be called "No fences", since that's always tried`]
+}
+
 fn saved_maps() -> Text { Fs.files["maps.html"].utf8_lossy() }
 
 test "each plan has two maps, and the well is red only after the plans that bury it" {
