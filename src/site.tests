@@ -51,6 +51,53 @@ test "a mistake is explained" {
   expect complaint("Well", each(" ", `a\nb`, `\u001b[2J`)).contains("one line of text")
 }
 
+// Ways to type a name that a reader can't tell from the plain one, or would take for the same.
+table Disguise   | plain: Str | typed: Str {
+  capital        | "n"        | "N"
+  small          | "N"        | "n"
+  two_spaces     | " "        | "  "
+  no_break_space | " "        | "\u{a0}"
+  thin_space     | " "        | "\u{202f}"
+  zero_width     | "o"        | "o\u{200b}"
+  word_joiner    | " "        | " \u{2060} "
+  soft_hyphen    | "e"        | "e\u{ad}"
+  loose_accent   | "é"        | "e\u{301}"
+  space_at_end   | "s"        | "s "
+}
+
+fn disguised(name: Str, disguises: [Disguise]) -> Text {
+  var typed = copy name
+  for way in disguises.first_items(6) { typed = typed.replace(way.plain, way.typed) }
+  typed
+}
+
+// Whether the site is read with these plans, and with these names for its field and its well.
+fn accepts(plans: [Str], field: Str = "Millet", well: Str = "Well") -> Bool {
+  entries = plans.map(name => corner.replace("Corner", name))
+  source = small.replace(corner, entries.join(", ")).replace("Millet", field).replace("Well", well)
+  _ = parse(source) catch Invalid(_) { return false }
+  true
+}
+
+test "names that read the same are refused, and others aren't" (
+  one_way: List<Disguise>,
+  another: List<Disguise>,
+) {
+  (name, twin) = (disguised("Nord 2 prés", one_way), disguised("Nord 2 prés", another))
+  expect not accepts([name, "Other", twin]) and not accepts(["A"], field: name, well: twin)
+
+  other = disguised(each("Nord 3 prés", "Nord 2 pres", "Nord 2prés", "No fences 2"), another)
+  expect accepts([name, other], field: name, well: other)
+}
+
+test "so is a plan that reads as the land with no fences" (way: List<Disguise>) {
+  expect not accepts([disguised("No fences", way)])
+}
+
+test "a name that shows as nothing is refused" {
+  expect not accepts([each("\u{a0}", "\u{200b}", "\u{ad}", "\u{ad} \u{fe0f}")])
+}
+
 test "a misspelled name can't leave a well unprotected" {
   expect complaint("places", "plaices").contains("plaices")
 }
