@@ -35,5 +35,6 @@
   north-west, in the first run that differs. No fences is run first, then the plans in file order.
 - A run that gives no ranking prints no report, and leaves any older maps file as it was. The maps
   never replace the site file.
-- A site needs a field and a plan. Two plans can't share a name, whatever its case, and nor can two
-  of the fields and places. A name in the JSON that the format doesn't have is an error.
+- A site needs a field and a plan. A name in the JSON that the format doesn't have is an error.
+- Two plans can't have names that differ only in case, extra or unusual spaces, or invisible
+  characters, and nor can two of the fields and places. No plan can be called "No fences".

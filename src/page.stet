@@ -3,6 +3,7 @@ import markup
 import ./picture { Shade }
 import ./ranking { Ranking }
 import ./report
+import ./site { unfenced_name }
 import ./study { Study }
 import ./trial { Trial }
 
@@ -23,7 +24,7 @@ pub fn html(study: Study, ranking: Ranking) -> Html uses nothing {
     sections.push(before_and_after(study, name + status, study.fenced[entry.plan]))
   }
 
-  sections.push(before_and_after(study, report.unfenced_name, study.unfenced))
+  sections.push(before_and_after(study, unfenced_name, study.unfenced))
 
   var conclusions = List<Html>()
   for sentence in report.conclusions(study, ranking) { conclusions.push("<p>{sentence}</p>") }

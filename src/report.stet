@@ -1,12 +1,11 @@
 // Puts a ranking, or the reason that there's none, into words. A slab is a cubic meter.
 import unicode
 import ./ranking { Entry, Ranking }
+import ./site { unfenced_name }
 import ./study { Parted, Study }
 import ./trial { Trial }
 import ./verdict { Objection }
 import ./wind
-
-pub const unfenced_name = "No fences"
 
 pub fn text(study: Study, ranking: Ranking) -> Text uses nothing {
   parts = [

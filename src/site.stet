@@ -6,6 +6,7 @@ import ./land { Land }
 import ./old_model { OldModel }
 
 const max_depth = 400  // In slabs. The grid is half a kilometer across at most, and this is 100 m.
+pub const unfenced_name = "No fences"
 
 pub type Positive = Int where it >= 1
 type Depth = Int where 0 <= it <= max_depth
@@ -13,7 +14,17 @@ type Depth = Int where 0 <= it <= max_depth
 type Name = Text where is_name(it), "must be one line of text, and not blank"
 
 fn is_name(text: Str) -> Bool {
-  not text.is_blank() and text.chars.all(char => not char.is_unsafe_to_print())
+  not as_read(text).is_empty() and text.chars.all(char => not char.is_unsafe_to_print())
+}
+
+// What a reader makes of a name, who can't go by its case, its spacing or invisible characters.
+fn as_read(name: Str) -> Text {
+  var visible = ""
+  for char in name.chars {
+    if not unicode.is_default_ignorable(char) { visible.push_char(char) }
+  }
+
+  unicode.name_key(unicode.words(visible).join(" "))
 }
 
 data SiteFile {
@@ -155,6 +166,11 @@ fn read_site(file: SiteFile) -> Site {
   if file.plans.is_empty() { fail Invalid { message: "there are no plans to rank" } }
   check_names(file.fields.map(field => field.name) + file.places.map(place => place.name))
   check_names(file.plans.map(plan => plan.name))
+  if file.plans.any(plan => as_read(plan.name) == as_read(unfenced_name)) {
+    fail Invalid {
+      message: "a plan can't be called \"{unfenced_name}\", since that's always tried",
+    }
+  }
 
   map = Grid { columns: file.columns, rows: file.rows }
   fields = file.fields.map(entry => read_field(map, entry))
@@ -179,7 +195,7 @@ fn read_site(file: SiteFile) -> Site {
 fn check_names(names: [Name]) {
   var seen = Set<Text>()
   for name in names {
-    if not seen.add(unicode.name_key(name)) {
+    if not seen.add(as_read(name)) {
       fail Invalid { message: "the name \"{name}\" is used twice" }
     }
   }
