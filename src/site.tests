@@ -51,6 +51,11 @@ test "a mistake is explained" {
   expect complaint("Well", each(" ", `a\nb`, `\u001b[2J`)).contains("one line of text")
 }
 
+test "a name that's refused for a mark that can't be seen is told why" {
+  // Text that's pasted from an Arabic document often has a right-to-left mark.
+  expect complaint("Well", `بئر\u200f 2`).contains("direction marks")
+}
+
 // Ways to type a name that a reader can't tell from the plain one, or would take for the same.
 table Disguise   | plain: Str | typed: Str {
   capital        | "n"        | "N"
