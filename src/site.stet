@@ -11,7 +11,9 @@ pub const unfenced_name = "No fences"
 pub type Positive = Int where it >= 1
 type Depth = Int where 0 <= it <= max_depth
 
-type Name = Text where is_name(it), "must be one line of text, and not blank"
+type Name = Text
+  where is_name(it),
+    "must be one line of text that isn't blank, with no tabs, control codes or hidden direction marks"
 
 fn is_name(text: Str) -> Bool {
   not as_read(text).is_empty() and text.chars.all(char => not char.is_unsafe_to_print())
