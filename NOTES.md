@@ -7,6 +7,18 @@
   place is buried under it, whatever the cause. The report says when it's buried with no fences too.
 - **Is a neighbor's field "another marked place"?** It's taken to be one. Fields get sand whatever
   is done, so a plan buries a field if it leaves 5 cm more on it, on average, than no fences would.
+- **Should a field be judged cell by cell, and all through the run, as a well is?** Only its average
+  after the last season counts. So a plan can be recommended that puts a drift of 1 to 2 m on part of
+  a large field, or that would be ruled out if the run ended two seasons sooner. A stricter rule would
+  rule out many more plans, since a fence on a field always gathers a drift there.
+- **Should a plan have to spare the wells under several seeds?** Only the file's seed is run. With
+  seeds 0 to 99, the example recommends Close hook or Long slant 44 times, and both bury the well
+  under its own seed. Running several would be safer, and would take that many times as long.
+- **Should a fence be allowed on a well or a school?** It is, and the plan is only ruled out if the
+  sand then buries the place. The alternative is to refuse such a plan.
+- **Should the maps replace a file that isn't an earlier maps page?** They replace any file but the
+  site file being read. So `dunes north.json south.json` loses the second site, with no warning. The
+  alternative is to refuse a name that doesn't end in .html.
 
 ## Rules that must always hold
 1. Sand never appears or vanishes, apart from what's counted crossing the edge of the map.

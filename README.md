@@ -2,7 +2,8 @@
 
 `dunes` helps land managers choose where to put a few brush fences. It blows sand across a map for
 each of their plans, ranks the plans by how much sand they keep off the millet fields, and draws
-maps from before and after. It never recommends a plan that buries a well or another marked place.
+maps from before and after. It never recommends a plan that buries a well or another marked place in
+the weather that it ran.
 
 It takes over erosion, transport and slumping from an older Rust model, in [legacy/](legacy/), and
 still calls that for wind. Both models run every season, and there's no ranking unless they agree in
@@ -81,7 +82,9 @@ a run ends. All of the Rust code is only tested, and so are the physics' chances
   in, less what's counted as blown out. A slab that's counted in came over an edge that faces the
   wind. One that's counted out flew over every cell on its way to an edge, and none caught it.
   Slumping only moves a slab to a cell that shares a side with its own.
-- Only tested: which way each compass point blows, and which cells lift or catch a slab.
+- Proved: a fence sticks 1.5 m out of the sand, less whatever its cell has gained, until it's buried.
+- Only tested: which way each compass point blows, which cells lift or catch a slab, and the shadow
+  that a fence casts.
 
 **The two models**
 - Proved: nothing is ranked, reported or saved unless each plan, and the land with no fences, ran
@@ -99,10 +102,13 @@ a run ends. All of the Rust code is only tested, and so are the physics' chances
 - Only tested: decoding the JSON, which files are accepted or refused, and that a fence is straight.
 
 **The ranking**
-- Proved: the plan that's chosen to recommend is within the brush, adds less than 5 cm on average to
-  any field compared with no fences, and buries no marked place. No other such plan leaves less sand
-  on the fields, and one is chosen if any beats no fences.
-- Proved: burial goes by exactly the most sand that each cell held, at first or after any storm.
+- Proved: the plan that's chosen to recommend is within the brush, and buries no marked place and no
+  field. No other such plan leaves less sand on the fields, and one is chosen if any beats no fences.
+- Proved: a marked place is judged by exactly the most sand that each of its cells held, at first or
+  after any storm.
+- Proved: a field is buried if it ends the last season with 5 cm more sand, on average, than with no
+  fences. So a recommended plan may still put a deep drift on part of a field, or bury it for a time.
+- All of that is for the one seed in the site file. In other weather the same plan may bury a well.
 - Proved: the ranking has every plan once, in order, with every reason for ruling it out and no
   false one.
 
