@@ -10,7 +10,7 @@
 - **Should a field be judged cell by cell, and all through the run, as a well is?** Only its average
   after the last season counts. So a plan can be recommended that puts a drift of 1 to 2 m on part of
   a large field, or that would be ruled out if the run ended two seasons sooner. A stricter rule would
-  rule out many more plans, since a fence on a field always gathers a drift there.
+  rule out more plans, since a fence on or beside a field tends to gather a drift there.
 - **Should a plan have to spare the wells under several seeds?** Only the file's seed is run. With
   seeds 0 to 99, the example recommends Close hook or Long slant 44 times, and both bury the well
   under its own seed. Running several would be safer, and would take that many times as long.
