@@ -1,4 +1,5 @@
 // These tests run main with the real Rust model, and a fake disk.
+import file_details
 import system { FakeDisk, FakeEnv, FakeLog, FakeStdout }
 import ./old_model { OldModel, RawStorm }
 import ./picture
@@ -107,6 +108,36 @@ test "the maps never replace the site file" {
   Fs.files["site.json"] = village
   Env.arguments = ["site.json", "site.json"]
   expect main() == 2 and Fs.files["site.json"] == village
+}
+
+// A small site with two fields. Between's fence runs between them.
+fn neighbors(seed: Int) -> Text {
+  """
+    \{"columns": 20, "rows": 14, "terrain": \{"invented": 87}, "seed": {seed}, "seasons": 8,
+    "brush": 20, "places": [],
+    "fields": [\{"name": "Amina's millet", "from": [3, 7], "to": [8, 11]},
+      \{"name": "Issa's millet", "from": [11, 7], "to": [15, 10]}],
+    "plans": [\{"name": "Between", "fences": [\{"from": [10, 4], "to": [10, 12]}]},
+      \{"name": "Short wall", "fences": [\{"from": [5, 5], "to": [8, 5]}]}]}
+    """
+}
+
+test "a second site file is refused as a name for the maps, before any sand is moved" {
+  Fs.files["north.json"] = neighbors(6).bytes
+  Fs.files["south.json"] = neighbors(1).bytes
+  before = copy Fs.files
+  Env.arguments = ["north.json", each("south.json", "maps.html.json")]
+  expect main() == 2 and Stdout.out == "" and Fs.files == before
+  expect Log.lines[0].contains("must end in .html") and OldModel.run_season.calls.is_empty()
+}
+
+test "so is a link to it, whatever the link is called" {
+  Fs.files["south.json"] = neighbors(1).bytes
+  file_details.make_symlink("south.json", "maps.html")
+  expect run_on(neighbors(6)) == 2
+    and Stdout.out == ""
+    and Fs.files["south.json"] == neighbors(1).bytes
+  expect Log.lines[0].contains("is a link") and OldModel.run_season.calls.is_empty()
 }
 
 test "a run that gives no ranking leaves older maps as they were" {
