@@ -2,6 +2,7 @@
 //
 // Tries each fence plan in a site file on both dune models, ranks the plans, and draws their maps.
 import cli
+import file_details
 import io
 import system
 import ./page
@@ -14,6 +15,20 @@ import ./wind
 
 // No ranking is made once a season has failed its checks.
 claim before ranking.rank(_) { Trial.next_season never failed }
+
+// A file is only ever changed under a web page's name, and never through a link, which could lead
+// to a file of any name.
+claim never uses files except [files.read, io.save]
+
+claim before io.save(path, _) {
+  is_page_name(path.bytes)
+    and last file_details.metadata(path, false) returned found
+    and found?.kind != :link
+}
+
+spec fn is_page_name(name: [u8]) -> Bool {
+  name.lower_ascii().ends_with(".html") or name.lower_ascii().ends_with(".htm")
+}
 
 // Ranks plans for brush fences by how much sand they keep off the fields.
 data Options {
@@ -95,7 +110,6 @@ fn run(options: Options) {
   }
 
   claim never uses Stdout except [io.write_stdout]
-  claim never uses files except [files.read, io.save]
   claim if succeeds { io.save returned _ and io.write_stdout returned _ }
 
   refuse_to_overwrite_site(options)

@@ -140,6 +140,51 @@ test "so is a link to it, whatever the link is called" {
   expect Log.lines[0].contains("is a link") and OldModel.run_season.calls.is_empty()
 }
 
+table Piece | text: Str | is_page: Bool {
+  html      | ".html"   | true
+  htm       | ".htm"    | true
+  upper     | ".HTM"    | true
+  mixed     | ".hTmL"   | true
+  json      | ".json"   | false
+  no_dot    | "html"    | false
+  longer    | ".htmlx"  | false
+  shorter   | ".ht"     | false
+  dot       | "."       | false
+  space     | " "       | false
+}
+
+// What has the maps' name before the run.
+type Holder = nothing | older_file | link_to_file | link_to_page | broken_link
+
+test "a run changes no file but the page that was named" (
+  start: List<Piece>,
+  end: Piece,
+  holder: Holder,
+) {
+  name = "maps" + (start.first_items(2) + [end]).map(piece => piece.text).join("")
+  Fs.files["site.json"] = neighbors(1).bytes
+  for other in ["other.json", "other.html"] { Fs.files[other] = "mine" }
+  path = system.any_path(name)
+  match holder {
+    :nothing => {}
+    :older_file => Fs.files[name] = "mine"
+    :link_to_file => file_details.make_symlink("other.json", path)
+    :link_to_page => file_details.make_symlink("other.html", path)
+    :broken_link => file_details.make_symlink("new.json", path)
+  }
+
+  var expected = copy Fs.files
+  Env.arguments = ["site.json", name]
+  if end.is_page and holder is :nothing | :older_file {
+    expect main() == 0 and Fs.files[name].starts_with("<!doctype html>")
+    expected[name] = Fs.files[name]
+  } else {
+    expect main() == 2 and Stdout.out == "" and OldModel.run_season.calls.is_empty()
+  }
+
+  expect Fs.files == expected
+}
+
 test "a run that gives no ranking leaves older maps as they were" {
   Fs.files["maps.html"] = "older maps"
   OldModel.storms.answer_next(List.filled(124, RawStorm { bearing: 45, speed: 9 }))
