@@ -16,9 +16,6 @@
   under its own seed. Running several would be safer, and would take that many times as long.
 - **Should a fence be allowed on a well or a school?** It is, and the plan is only ruled out if the
   sand then buries the place. The alternative is to refuse such a plan.
-- **Should the maps replace a file that isn't an earlier maps page?** They replace any file but the
-  site file being read. So `dunes north.json south.json` loses the second site, with no warning. The
-  alternative is to refuse a name that doesn't end in .html.
 
 ## Rules that must always hold
 1. Sand never appears or vanishes, apart from what's counted crossing the edge of the map.
@@ -29,6 +26,8 @@
    the brush for.
 5. A wind that makes no sense never moves any sand in the new model.
 6. The same site file always gives the same answer, and every plan faces the same weather and luck.
+7. A run never changes a file unless I gave its name for the maps, and that name ends in .html or
+   .htm.
 
 ## Other rules
 - A plan's score is all of the sand lying on the fields after the last season, including any that
@@ -45,8 +44,7 @@
 - Different counts of sand crossing the edge are a mismatch too, even if the heights agree.
 - If several cells differ in the first bad season, the one shown is the first row by row from the
   north-west, in the first run that differs. No fences is run first, then the plans in file order.
-- A run that gives no ranking prints no report, and leaves any older maps file as it was. The maps
-  never replace the site file.
+- A run that gives no ranking prints no report, and leaves any older maps file as it was.
 - A site needs a field and a plan. A name in the JSON that the format doesn't have is an error.
 - Two plans can't have names that differ only in case, extra or unusual spaces, or invisible
   characters, and nor can two of the fields and places. No plan can be called "No fences".

@@ -15,6 +15,9 @@ Building needs Stet, cargo 1.85 or later, and cc. Keep the folder dunes.foreign 
     stet build -o tmp/dunes
     tmp/dunes examples/village.json tmp/maps.html
 
+The maps' name must end in `.html` or `.htm`, in any mix of case, and they replace any older file of
+that name. It can't be the site file, or a symbolic link, which would lead to a file of another name.
+
 Open tmp/maps.html in a browser for the maps. The printed report includes:
 
     Sand on the fields at the end, in cubic meters:
@@ -121,6 +124,9 @@ a run ends. All of the Rust code is only tested, and so are the physics' chances
 
 **The report and the maps**
 - Proved: they're made from the ranking of the site file that was named.
+- Proved: the only file that's saved is the one named for the maps. That name ends in `.html` or
+  `.htm`, and wasn't a link when the run began.
+- Only tested: that the site file is spared if it has such a name, and that good names are accepted.
 - Only tested: what they show, and the exit codes. The tests read each cell of the maps back through
   the legend and compare it with the Rust model's sand, and try the report's conclusions on every
   mix of three plans that help, do nothing or need too much brush.

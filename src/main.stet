@@ -33,7 +33,7 @@ spec fn is_page_name(name: [u8]) -> Bool {
 // Ranks plans for brush fences by how much sand they keep off the fields.
 data Options {
   site: cli.File,  // a JSON file with the land, the fields, the marked places and the plans
-  maps: cli.File,  // the HTML file to write, with maps from before and after each plan
+  maps: cli.File,  // the .html file to write, with maps from before and after each plan
 }
 
 Options is cli.Cli { site as "SITE", maps as "MAPS" }
@@ -77,13 +77,33 @@ fn try_plans(site: site.Site) -> Study {
   }
 }
 
-fn refuse_to_overwrite_site(options: Options) {
-  is_same = io.is_same_file(options.site.path(), options.maps.path()) catch e {
+// The maps replace whatever has their name, so a slip in typing it mustn't cost any other file.
+fn check_maps_name(options: Options) {
+  maps = options.maps.path()
+  name = maps.encoded().lower_ascii()
+  if not (name.ends_with(".html") or name.ends_with(".htm")) {
+    fail Failure {
+      cause: :bad_input,
+      message: "{options.maps}: the maps' name must end in .html or .htm",
+    }
+  }
+
+  (is_site, found) = (
+    io.is_same_file(options.site.path(), maps),
+    file_details.metadata(maps, false),
+  ) catch e {
     fail Failure { cause: :bad_input, message: "{e}" }
   }
 
-  if is_same {
+  if is_site {
     fail Failure { cause: :bad_input, message: "the maps would replace the site file" }
+  }
+
+  if found?.kind == :link {
+    fail Failure {
+      cause: :bad_input,
+      message: "{options.maps} is a link, so the maps would replace a file with another name",
+    }
   }
 }
 
@@ -112,7 +132,7 @@ fn run(options: Options) {
   claim never uses Stdout except [io.write_stdout]
   claim if succeeds { io.save returned _ and io.write_stdout returned _ }
 
-  refuse_to_overwrite_site(options)
+  check_maps_name(options)
   results = try_plans(read_site(options))
   ranked = ranking.rank(results)
   io.save(options.maps.path(), page.html(results, ranked).text()) catch e {

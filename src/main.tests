@@ -6,6 +6,7 @@ import ./picture
 
 const village: [u8] = embed "../examples/village.json"
 const village_report: [u8] = embed "../test/expected/village.txt"
+const neighbors_report: [u8] = embed "../test/expected/neighbors.txt"
 
 with Env = FakeEnv.new(),
   Fs, Disk, FileInfo, FileControl = FakeDisk.new(),
@@ -105,9 +106,10 @@ test "a name can't put markup in the maps" {
 }
 
 test "the maps never replace the site file" {
-  Fs.files["site.json"] = village
-  Env.arguments = ["site.json", "site.json"]
-  expect main() == 2 and Fs.files["site.json"] == village
+  name = each("site.json", "site.html")
+  Fs.files[name] = village
+  Env.arguments = [name, each(name, "./{name}")]
+  expect main() == 2 and Fs.files[name] == village
 }
 
 // A small site with two fields. Between's fence runs between them.
@@ -140,13 +142,19 @@ test "so is a link to it, whatever the link is called" {
   expect Log.lines[0].contains("is a link") and OldModel.run_season.calls.is_empty()
 }
 
+test "the maps' name may end in .htm, and in capitals" {
+  Fs.files["south.json"] = neighbors(1).bytes
+  Env.arguments = ["south.json", "SOUTH.HTM"]
+  expect main() == 0 and Fs.files.has("SOUTH.HTM") and Stdout.out == neighbors_report
+}
+
 table Piece | text: Str | is_page: Bool {
   html      | ".html"   | true
   htm       | ".htm"    | true
   upper     | ".HTM"    | true
   mixed     | ".hTmL"   | true
   json      | ".json"   | false
-  no_dot    | "html"    | false
+  no_dot    | "-html"   | false
   longer    | ".htmlx"  | false
   shorter   | ".ht"     | false
   dot       | "."       | false

@@ -30,6 +30,15 @@ cmp maps.html again.html
 expect_exit 3 "$PROGRAM" "$here/../examples/village.json" nowhere/maps.html
 expect_text err "the maps weren't saved"
 
+# Another site file is safe, whether it's named or reached by a link.
+cp "$here/../examples/village.json" south.json
+ln -s south.json link.html
+expect_exit 2 "$PROGRAM" "$here/../examples/village.json" south.json
+expect_text err 'must end in .html'
+expect_exit 2 "$PROGRAM" "$here/../examples/village.json" link.html
+expect_text err 'is a link'
+cmp "$here/../examples/village.json" south.json
+
 expect_exit 2 "$PROGRAM" missing maps.html
 expect_text err 'no such file or folder'
 
