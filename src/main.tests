@@ -6,7 +6,9 @@ import ./picture
 
 const village: [u8] = embed "../examples/village.json"
 const village_report: [u8] = embed "../test/expected/village.txt"
-const neighbors_report: [u8] = embed "../test/expected/neighbors.txt"
+const neighbors_1: [u8] = embed "../test/expected/neighbors_1.txt"
+const neighbors_6: [u8] = embed "../test/expected/neighbors_6.txt"
+const neighbors_11: [u8] = embed "../test/expected/neighbors_11.txt"
 
 with Env = FakeEnv.new(),
   Fs, Disk, FileInfo, FileControl = FakeDisk.new(),
@@ -124,6 +126,11 @@ fn neighbors(seed: Int) -> Text {
     """
 }
 
+test "a plan that buries a field for a time is ruled out, though the wind clears it later" {
+  (seed, expected) = each((6, neighbors_6), (11, neighbors_11))
+  expect run_on(neighbors(seed)) == 0 and Stdout.out.utf8_lossy() == expected.utf8_lossy()
+}
+
 test "a second site file is refused as a name for the maps, before any sand is moved" {
   Fs.files["north.json"] = neighbors(6).bytes
   Fs.files["south.json"] = neighbors(1).bytes
@@ -145,7 +152,7 @@ test "so is a link to it, whatever the link is called" {
 test "the maps' name may end in .htm, and in capitals" {
   Fs.files["south.json"] = neighbors(1).bytes
   Env.arguments = ["south.json", "SOUTH.HTM"]
-  expect main() == 0 and Fs.files.has("SOUTH.HTM") and Stdout.out == neighbors_report
+  expect main() == 0 and Fs.files.has("SOUTH.HTM") and Stdout.out == neighbors_1
 }
 
 table Piece | text: Str | is_page: Bool {
