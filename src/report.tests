@@ -1,4 +1,6 @@
 import ./grid { Point }
+import ./land { Land }
+import ./old_model { OldModel }
 import ./site
 import ./trial { Crossings, Difference, Mismatch }
 
@@ -42,6 +44,56 @@ test "the conclusions are true of every mix of three plans" {
   }
 
   expect concluded(kinds.map(kind => kind.fences)) == expected
+}
+
+// The slabs on these cells after each season, going by the Rust model alone.
+fn slabs_by_season(ground: Land, cells: [Size], seed: u64, seasons: Size) -> List<Int> {
+  var heights = copy ground.first_heights, totals = List<Int>()
+  for season in 0..seasons {
+    heights = OldModel.run_season(ground, heights, seed, season).heights.map(slabs => Size(slabs))
+    totals.push(cells.sum(cell => Int(heights[cell])))
+  }
+
+  totals
+}
+
+type Seasons = Int where 1 <= it <= 10
+type Column = Int where 0 <= it <= 9
+
+test "a field is buried if it's 5 cm deeper after any season, and its worst season is named" (
+  seed: u64,
+  seasons: Seasons,
+  a: Column,
+  b: Column,
+) {
+  village = site.parse("""
+    \{"columns": 10, "rows": 8, "terrain": \{"invented": {seed}}, "seed": {seed},
+    "seasons": {seasons}, "brush": 8, "places": [],
+    "fields": [\{"name": "West", "from": [0, 3], "to": [3, 7]},
+      \{"name": "East", "from": [6, 4], "to": [8, 5]}],
+    "plans": [\{"name": "A", "fences": [\{"from": [{a}, 0], "to": [{a}, 7]}]},
+      \{"name": "B", "fences": [\{"from": [{b}, 2], "to": [{b}, 5]}]}]}
+    """)
+  results = study.run(village)
+  sentences = conclusions(results, ranking.rank(results))
+  for plan in village.plans {
+    var expected = List<Text>()
+    for field in village.fields {
+      fenced = slabs_by_season(plan.land, field.cells, seed, seasons)
+      unfenced = slabs_by_season(village.unfenced, field.cells, seed, seasons)
+      extra = List.filled_by(seasons, at => fenced[at] - unfenced[at])
+      most = extra.max() else panic("there's a season")
+      if most * 25 >= 5 * field.cells.size {
+        season = (extra.find(most) else panic("it's one of them")) + 1
+        expected.push(
+          "Ruled out: {plan.name} buries {field.name}, with {most} m³ more than no fences after season {season}."
+        )
+      }
+    }
+
+    expect expected.is_empty() or sentences[0] != "Recommended: {plan.name}."
+    expect sentences.filter(line => line.starts_with("Ruled out: {plan.name} ")) == expected
+  }
 }
 
 fn parting_in_season_6(plan: Str?, difference: Difference) -> Text {

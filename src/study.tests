@@ -1,4 +1,5 @@
 import ./old_model { SeasonEnd }
+import ./sand { Sand }
 
 fn two_plans() -> Site {
   site.parse("""
@@ -10,11 +11,19 @@ fn two_plans() -> Site {
     """)
 }
 
+// All of a trial but its history, which only proofs can read.
+fn state(trial: Trial) -> (Land, u64, Size, Sand, List<Size>) {
+  (trial.land, trial.seed, trial.seasons_run, trial.sand, trial.peaks)
+}
+
 test "a plan with no fences has exactly the luck of the unfenced land" {
   study = run(two_plans())
-  expect study.fenced[0] == study.unfenced
+  expect state(study.fenced[0]) == state(study.unfenced)
   expect study.fenced[1].sand != study.unfenced.sand
-  expect run(two_plans()) == study
+
+  again = run(two_plans())
+  expect again.site == study.site and state(again.unfenced) == state(study.unfenced)
+  expect again.fenced.map(trial => state(trial)) == study.fenced.map(trial => state(trial))
 }
 
 test "the Rust tables give every plan the same storms in a season" {

@@ -18,11 +18,15 @@ pub type Trial {
   // The most sand that each cell has held after any storm. A well that's filled is spoiled, even if
   // the next storm uncovers it.
   pub readonly peaks: List<Size>,
+
+  // The heights at first, and after each season so far.
+  pub readonly history: ProofOnly<List<List<Size>>>,
 }
   // The sand on the map is what the land began with, plus what blew in, less what blew out.
   claim @sand.heights.sum() == @land.first_heights.sum() + @sand.blown_in - @sand.blown_out
   claim @sand.heights.size == @land.grid.size()
   claim is_at_least(@peaks, @sand.heights)
+  claim @history.size == @seasons_run + 1 and @history[@seasons_run] == @sand.heights
 
 spec fn is_at_least(upper: [Size], lower: [Size]) -> Bool {
   upper.size == lower.size and every cell, height in lower { upper[cell] >= height }
@@ -48,6 +52,7 @@ pub fn Trial.start(land: Land, seed: u64) -> Trial {
     seasons_run: 0,
     sand: Sand.new(land.first_heights),
     peaks: land.first_heights,
+    history: proof_only([land.first_heights]),
   }
 }
 
@@ -65,6 +70,7 @@ pub fn Trial.next_season(self) -> Trial {
   }
 
   claim if succeeds { is_at_least(result.peaks, @peaks) }
+  claim if succeeds { result.history == @history + [result.sand.heights] }
 
   // The only wind that moves sand is this seed's for this season, once all of it has been checked.
   claim before Trial.weather(trial, storms) {
@@ -110,7 +116,13 @@ pub fn Trial.next_season(self) -> Trial {
     fail Mismatch { season, difference }
   }
 
-  Trial { ..copy self, seasons_run: season + 1, sand, peaks }
+  Trial {
+    ..copy self,
+    seasons_run: season + 1,
+    sand,
+    peaks,
+    history: proof_only(@history + [sand.heights]),
+  }
 }
 
 // Returns the sand and the peaks after the next season's storms.

@@ -25,10 +25,16 @@ spec fn spares_place(place: Place, trial: Trial) -> Bool {
   }
 }
 
+spec fn slabs_after(season: Int, field: Field, trial: Trial) -> Int {
+  heights = trial.history.get(season) else []
+  field.cells.sum(cell => heights.get(cell) else 0)
+}
+
 spec fn spares_field(field: Field, trial: Trial, unfenced: Trial) -> Bool {
-  (every cell in field.cells {
-    cell < trial.sand.heights.size and cell < unfenced.sand.heights.size
-  }) and 25 * (slabs_on(field, trial) - slabs_on(field, unfenced)) < 5 * field.cells.size
+  every season in 1..=trial.seasons_run {
+    25 * (slabs_after(season, field, trial) - slabs_after(season, field, unfenced))
+      < 5 * field.cells.size
+  }
 }
 
 pub spec fn is_allowed(site: Site, trial: Trial, unfenced: Trial) -> Bool {
