@@ -1,16 +1,6 @@
 # Notes
 
 ## Open questions
-- **What if a marked place is buried with no fences too?** The spec only forbids a plan that does
-  the burying. Telling that apart from a plan that buries it sooner, or deeper, takes a judgment
-  that belongs to the managers, so the safer reading is used: no plan is recommended while a marked
-  place is buried under it, whatever the cause. The report says when it's buried with no fences too.
-- **Is a neighbor's field "another marked place"?** It's taken to be one. Fields get sand whatever
-  is done, so a plan buries a field if it leaves 5 cm more on it, on average, than no fences would.
-- **Should a field be judged cell by cell, and all through the run, as a well is?** Only its average
-  after the last season counts. So a plan can be recommended that puts a drift of 1 to 2 m on part of
-  a large field, or that would be ruled out if the run ended two seasons sooner. A stricter rule would
-  rule out more plans, since a fence on or beside a field tends to gather a drift there.
 - **Should a plan have to spare the wells under several seeds?** Only the file's seed is run. With
   seeds 0 to 99, the example recommends Close hook or Long slant 44 times, and both bury the well
   under its own seed. Running several would be safer, and would take that many times as long.
@@ -21,7 +11,8 @@
 1. Sand never appears or vanishes, apart from what's counted crossing the edge of the map.
 2. The two models agree in every cell after every season. If they don't, I get no ranking, and I'm
    shown the first season and place where they parted.
-3. I'm never told to build a plan that buries a well, another marked place or another field.
+3. I'm never told to build a plan that buries a well or another marked place, or that buries
+   another field after any season.
 4. The recommended plan keeps the most sand off the fields, of those that are safe and that we have
    the brush for.
 5. A wind that makes no sense never moves any sand in the new model.
@@ -36,6 +27,11 @@
 - A plan that's ruled out is still run, drawn and listed, after the others and with no rank.
 - A plan that does no better than no fences isn't recommended.
 - A marked place counts as buried if it was after any storm, even if the wind later uncovered it.
+- No plan is recommended while a marked place is buried under it, even if it's buried with no fences
+  too. The report says when that's so.
+- Every field is protected, by its average and not cell by cell. A plan buries a field if, after any
+  season, it holds 5 cm or more above what it holds with no fences after that same season.
+- A buried field gets one line, for the season with the greatest excess, and the earliest on a tie.
 - A slanting fence is a staircase of cells that share sides, and each takes one unit of brush. Fences
   of one plan that cross share their cell. A fence may run over a field or a marked place.
 - A fence that has sunk rises again with the sand at its foot, as far as where it was built. It's

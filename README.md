@@ -109,8 +109,9 @@ a run ends. All of the Rust code is only tested, and so are the physics' chances
   field. No other such plan leaves less sand on the fields, and one is chosen if any beats no fences.
 - Proved: a marked place is judged by exactly the most sand that each of its cells held, at first or
   after any storm.
-- Proved: a field is buried if it ends the last season with 5 cm more sand, on average, than with no
-  fences. So a recommended plan may still put a deep drift on part of a field, or bury it for a time.
+- Proved: a field is buried if, after any season, it holds 5 cm or more of sand, on average, above
+  what it holds with no fences after that season. The reason has the greatest such excess, and the
+  earliest season that had it. A recommended plan may still put a deep drift on part of a field.
 - All of that is for the one seed in the site file. In other weather the same plan may bury a well.
 - Proved: the ranking has every plan once, in order, with every reason for ruling it out and no
   false one.

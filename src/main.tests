@@ -40,7 +40,9 @@ test "a place that's buried anyway is said to be" {
 
 test "a fence that dumps its sand on a field is ruled out" {
   expect run_on(village.replace(`[8, 13], "to": [30, 13]`, `[27, 25], "to": [27, 30]`)) == 0
-  expect Stdout.out.contains("Ruled out: North wall buries Issa's millet, with 16 m³ more than")
+  expect Stdout.out.contains(
+    "Ruled out: North wall buries Issa's millet, with 19 m³ more than no fences after season 10."
+  )
 }
 
 test "a mismatch halts the ranking, and shows the season and the place" {

@@ -82,7 +82,7 @@ fn judge(study: Study, plan: Size) -> Entry {
     plan,
     sand_on_fields: verdict.sand_on_fields(study.site, trial),
     brush: trial.land.brush(),
-    objections: verdict.objections(study.site, trial, study.unfenced),
+    objections: verdict.objections(study.site, trial, study.unfenced, study.worst[plan]),
   }
 }
 

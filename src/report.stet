@@ -1,5 +1,6 @@
 // Puts a ranking, or the reason that there's none, into words. A slab is a cubic meter.
 import unicode
+import ./excess
 import ./ranking { Entry, Ranking }
 import ./site { unfenced_name }
 import ./study { Parted, Study }
@@ -49,7 +50,7 @@ pub fn ranking_rows(study: Study, ranking: Ranking) -> List<List<Text>> {
 fn ranking_row(study: Study, ranking: Ranking, name: Str, rank: Str, trial: Trial) -> List<Text> {
   total = verdict.sand_on_fields(study.site, trial)
   var row: List<Text> = [name, rank, "{trial.land.brush()}"]
-  for field in study.site.fields { row.push("{verdict.sand_on(field, trial)}") }
+  for field in study.site.fields { row.push("{excess.sand_on(field, trial)}") }
   row + ["{total}", "{ranking.unfenced_sand - total}"]
 }
 
@@ -95,10 +96,8 @@ fn describe(study: Study, entry: Entry, objection: Objection) -> Text {
     :buries_place(place) if verdict.is_buried(place, study.unfenced) =>
       "leaves {place.name} buried, as it would be with no fences"
     :buries_place(place) => "buries {place.name}"
-    :buries_field(field) => {
-      fenced = verdict.sand_on(field, study.fenced[entry.plan])
-      "buries {field.name}, with {fenced - verdict.sand_on(field, study.unfenced)} m³ more than no fences"
-    }
+    :buries_field(field, worst) =>
+      "buries {field.name}, with {worst.slabs} m³ more than no fences after season {worst.season}"
     :needs_more_brush =>
       "needs {entry.brush} cells of brush, and there's enough for {study.site.brush}"
   }

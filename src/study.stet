@@ -1,4 +1,5 @@
 // Tries every plan, and the land with no fences, through all of the site's seasons.
+import ./excess { Excess, are_worst }
 import ./land { Land }
 import ./old_model { OldModel }
 import ./site { Site }
@@ -8,11 +9,14 @@ import ./trial { Mismatch, Trial }
 pub type Study {
   pub readonly site: Site,
   pub readonly unfenced: Trial,
-  pub readonly fenced: List<Trial>,  // One for each of the site's plans.
+  pub readonly fenced: List<Trial>,        // One for each of the site's plans.
+  pub readonly worst: List<List<Excess>>,  // For each plan, each field's greatest excess.
 }
   // Every plan was tried on its own land, with the same seed, for the same time.
   claim has_run(@unfenced, @site.unfenced, @site.seed, @site.seasons)
   claim have_run(@fenced, @site, @site.seasons)
+  // No season's excess on a field is missed, and none is made up.
+  claim are_all_worst(@worst, @site, @fenced, @unfenced)
 
 spec fn has_run(trial: Trial, land: Land, seed: u64, seasons: Int) -> Bool {
   trial.land == land and trial.seed == seed and trial.seasons_run == seasons
@@ -21,6 +25,12 @@ spec fn has_run(trial: Trial, land: Land, seed: u64, seasons: Int) -> Bool {
 spec fn have_run(trials: [Trial], site: Site, seasons: Int) -> Bool {
   trials.size == site.plans.size
     and every at, plan in site.plans { has_run(trials[at], plan.land, site.seed, seasons) }
+}
+
+spec fn are_all_worst(worst: [List<Excess>], site: Site, fenced: [Trial], unfenced: Trial) -> Bool {
+  worst.size == fenced.size and every at, trial in fenced {
+    are_worst(worst[at], site.fields, trial.history, unfenced.history)
+  }
 }
 
 // Whether this run is next, after this many. In each season, the land with no fences goes first,
@@ -58,20 +68,49 @@ pub fn run(site: Site) -> Study uses OldModel {
 
   var unfenced = Trial.start(site.unfenced, site.seed)
   var fenced = site.plans.map(plan => Trial.start(plan.land, site.seed))
+  var worst = List.filled(site.plans.size, List.filled(site.fields.size, excess.at_first))
   for season in 0..site.seasons {
     invariant has_run(unfenced, site.unfenced, site.seed, season) and have_run(fenced, site, season)
     invariant advance never failed and advance.calls.size == season * (site.plans.size + 1)
+    invariant are_all_worst(worst, site, fenced, unfenced)
 
     unfenced = advance(unfenced, none)
     fenced = List.filled_by(fenced.size, at => advance(fenced[at], site.plans[at].name))
+    worst = all_worst_so_far(worst, site, fenced, unfenced)
   }
 
-  Study { site, unfenced, fenced }
+  Study { site, unfenced, fenced, worst }
+}
+
+fn all_worst_so_far(
+  earlier: [List<Excess>],
+  site: Site,
+  fenced: [Trial],
+  unfenced: Trial,
+) -> List<List<Excess>> {
+  proved require earlier.size == fenced.size
+  proved require every at, trial in fenced {
+    trial.seasons_run == unfenced.seasons_run
+      and are_worst(
+        earlier[at],
+        site.fields,
+        trial.history[..trial.seasons_run],
+        unfenced.history[..unfenced.seasons_run],
+      )
+  }
+
+  claim are_all_worst(result, site, fenced, unfenced)
+
+  List.filled_by(
+    fenced.size,
+    at => excess.worst_so_far(earlier[at], site.fields, fenced[at], unfenced),
+  )
 }
 
 fn advance(trial: Trial, plan: Str?) -> Trial {
   claim if succeeds {
     has_run(result, trial.land, trial.seed, trial.seasons_run + 1)
+      and result.history[..result.seasons_run] == trial.history
       and Trial.next_season never failed
   }
 

@@ -1,10 +1,12 @@
 import ./old_model { SeasonEnd }
 import ./sand { Sand }
 
-fn two_plans() -> Site {
+fn two_plans(seasons: Int = 3) -> Site {
   site.parse("""
-    \{"columns": 8, "rows": 8, "terrain": \{"invented": 1}, "seed": 1, "seasons": 3, "brush": 8,
-    "fields": [\{"name": "Millet", "from": [0, 6], "to": [1, 7]}], "places": [],
+    \{"columns": 8, "rows": 8, "terrain": \{"invented": 1}, "seed": 1, "seasons": {seasons},
+    "brush": 8,
+    "fields": [\{"name": "Millet", "from": [0, 6], "to": [1, 7]},
+      \{"name": "By the wall", "from": [3, 0], "to": [4, 7]}], "places": [],
     "plans": [
       \{"name": "Nothing", "fences": []},
       \{"name": "Wall", "fences": [\{"from": [4, 0], "to": [4, 7]}]}]}
@@ -23,7 +25,22 @@ test "a plan with no fences has exactly the luck of the unfenced land" {
 
   again = run(two_plans())
   expect again.site == study.site and state(again.unfenced) == state(study.unfenced)
+  expect again.worst == study.worst
   expect again.fenced.map(trial => state(trial)) == study.fenced.map(trial => state(trial))
+}
+
+test "of seasons that tie for a field's worst excess, the earliest is kept" {
+  // One season blows, and then both models are becalmed.
+  one_season = run(two_plans(seasons: 1))
+  first = OldModel.run_season.calls.filter_map(call => call.result)
+  for storms in OldModel.storms.calls.filter_map(call => call.result) + List.filled(6, []) {
+    OldModel.storms.answer_next(storms)
+  }
+
+  calm = first.map(end => SeasonEnd { ..end, blown_in: 0, blown_out: 0 })
+  for answer in first + calm + calm { OldModel.run_season.answer_next(answer) }
+
+  expect one_season.worst[1][1].season == 1 and run(two_plans()).worst == one_season.worst
 }
 
 test "the Rust tables give every plan the same storms in a season" {

@@ -1,20 +1,16 @@
 // Judges one plan: how much sand it leaves on the fields, and whether anything rules it out.
+import ./excess { Excess, are_worst, extra_after, is_worst, sand_on, slabs_on }
 import ./site { Field, Place, Site }
 import ./trial { Trial }
 
 // A plan buries a field if it adds a slab for every five cells, which is 5 cm on average.
 const cells_per_burying_slab = 5
 
-pub type Objection = buries_place(Place) | buries_field(Field) | needs_more_brush
+pub type Objection = buries_place(Place) | buries_field(Field, Excess) | needs_more_brush
 
 // What the claims mean. These are written from the rules in NOTES.md, apart from the code below.
-// A field or a place that isn't all on the map is never spared, so the 0 here can't allow a plan.
-spec fn slabs_on(field: Field, trial: Trial) -> Int {
-  field.cells.sum(cell => trial.sand.heights.get(cell) else 0)
-}
-
 pub spec fn slabs_on_fields(site: Site, trial: Trial) -> Int {
-  site.fields.sum(field => slabs_on(field, trial))
+  site.fields.sum(field => slabs_on(field, trial.sand.heights))
 }
 
 spec fn spares_place(place: Place, trial: Trial) -> Bool {
@@ -25,15 +21,9 @@ spec fn spares_place(place: Place, trial: Trial) -> Bool {
   }
 }
 
-spec fn slabs_after(season: Int, field: Field, trial: Trial) -> Int {
-  heights = trial.history.get(season) else []
-  field.cells.sum(cell => heights.get(cell) else 0)
-}
-
 spec fn spares_field(field: Field, trial: Trial, unfenced: Trial) -> Bool {
-  every season in 1..=trial.seasons_run {
-    25 * (slabs_after(season, field, trial) - slabs_after(season, field, unfenced))
-      < 5 * field.cells.size
+  every season in 0..=trial.seasons_run {
+    25 * extra_after(season, field, trial.history, unfenced.history) < 5 * field.cells.size
   }
 }
 
@@ -46,18 +36,11 @@ pub spec fn is_allowed(site: Site, trial: Trial, unfenced: Trial) -> Bool {
 pub spec fn is_founded(objection: Objection, site: Site, trial: Trial, unfenced: Trial) -> Bool {
   match objection {
     :buries_place(place) => site.places.has(place) and not spares_place(place, trial)
-    :buries_field(field) => site.fields.has(field) and not spares_field(field, trial, unfenced)
+    :buries_field(field, worst) => site.fields.has(field)
+      and not spares_field(field, trial, unfenced)
+      and is_worst(worst, field, trial.history, unfenced.history)
     :needs_more_brush => trial.land.fences.count(has_fence => has_fence) > site.brush
   }
-}
-
-pub fn sand_on(field: Field, trial: Trial) -> Int {
-  claim result == slabs_on(field, trial)
-  claim every cell in field.cells { cell < trial.sand.heights.size }
-
-  var total = 0
-  for cell in field.cells { total += trial.sand.heights[cell] }
-  total
 }
 
 pub fn sand_on_fields(site: Site, trial: Trial) -> Int {
@@ -74,14 +57,13 @@ pub fn is_buried(place: Place, trial: Trial) -> Bool {
   place.cells.any(cell => trial.peaks[cell] - trial.land.first_heights[cell] >= place.buried_at)
 }
 
-fn is_sacrificed(field: Field, trial: Trial, unfenced: Trial) -> Bool {
-  claim result == not spares_field(field, trial, unfenced)
-
-  added = sand_on(field, trial) - sand_on(field, unfenced)
-  added * cells_per_burying_slab >= field.cells.size
+fn is_sacrificed(field: Field, worst: Excess) -> Bool {
+  worst.slabs * cells_per_burying_slab >= field.cells.size
 }
 
-pub fn objections(site: Site, trial: Trial, unfenced: Trial) -> List<Objection> {
+// `worst` has each field's worst excess under this plan.
+pub fn objections(site: Site, trial: Trial, unfenced: Trial, worst: [Excess]) -> List<Objection> {
+  proved require are_worst(worst, site.fields, trial.history, unfenced.history)
   claim result.is_empty() == is_allowed(site, trial, unfenced)
 
   // Every reason that's given is true, and no true one is left out.
@@ -105,13 +87,14 @@ pub fn objections(site: Site, trial: Trial, unfenced: Trial) -> List<Objection> 
       spares_place(done, trial) or found.has(:buries_place(done))
     }
 
-    invariant every done in site.fields[..at] {
-      spares_field(done, trial, unfenced) or found.has(:buries_field(done))
+    invariant every done in 0..at {
+      spares_field(site.fields[done], trial, unfenced)
+        or found.has(:buries_field(site.fields[done], worst[done]))
     }
 
     invariant every objection in found { is_founded(objection, site, trial, unfenced) }
 
-    if is_sacrificed(field, trial, unfenced) { found.push(:buries_field(field)) }
+    if is_sacrificed(field, worst[at]) { found.push(:buries_field(field, worst[at])) }
   }
 
   if trial.land.brush() > site.brush { found.push(:needs_more_brush) }

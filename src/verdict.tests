@@ -32,16 +32,22 @@ fn two_fields() -> Site {
   )
 }
 
+// The objections to a plan that has these heights, where no fences has a slab on each cell.
 fn objections_to(heights: [Size], brush: Size = 0) -> List<Objection> {
-  objections(two_fields(), lying(heights, brush), lying(two_fields().unfenced.first_heights))
+  village = two_fields()
+  (trial, unfenced) = (lying(heights, brush), lying(village.unfenced.first_heights))
+  worst = village.fields.map(field => at_start(sand_on(field, trial) - sand_on(field, unfenced)))
+  objections(village, trial, unfenced, worst)
 }
+
+fn at_start(slabs: Int) -> Excess { Excess { slabs, season: 0 } }
 
 expect sand_on_fields(two_fields(), lying([1, 0, 0, 0, 2, 4, 0, 0, 0, 0, 8, 16])) == 15
 
 test "a field can't be given 5 cm more, however much another is spared" {
-  expect objections_to([2, 1, 1, 1, 1, 0, 0, 0, 0, 0, 0, 0]) == [:buries_field(near)]
+  expect objections_to([2, 1, 1, 1, 1, 0, 0, 0, 0, 0, 0, 0]) == [:buries_field(near, at_start(1))]
   expect objections_to([0, 0, 0, 0, 0, 2, 1, 1, 1, 1, 1, 0]) == []
-  expect objections_to([0, 0, 0, 0, 0, 3, 1, 1, 1, 1, 1, 0]) == [:buries_field(far)]
+  expect objections_to([0, 0, 0, 0, 0, 3, 1, 1, 1, 1, 1, 0]) == [:buries_field(far, at_start(2))]
 }
 
 test "a plan may use all of the brush, but no more" {
@@ -66,5 +72,6 @@ test "a place is buried by what any one of its cells gains, and not by what was 
     `{"name": "Well", "from": [2, 0], "to": [1, 0]}`,
   )
 
-  expect objections(with_well, trial, trial) == [:buries_place(Place { ..well, cells: [1, 2] })]
+  expect objections(with_well, trial, trial, [excess.at_first])
+    == [:buries_place(Place { ..well, cells: [1, 2] })]
 }
