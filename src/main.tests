@@ -9,6 +9,8 @@ const village_report: [u8] = embed "../test/expected/village.txt"
 const neighbors_1: [u8] = embed "../test/expected/neighbors_1.txt"
 const neighbors_6: [u8] = embed "../test/expected/neighbors_6.txt"
 const neighbors_11: [u8] = embed "../test/expected/neighbors_11.txt"
+const fence_on_well: [u8] = embed "../test/expected/fence_on_well.txt"
+const every_reason: [u8] = embed "../test/expected/every_reason.txt"
 
 with Env = FakeEnv.new(),
   Fs, Disk, FileInfo, FileControl = FakeDisk.new(),
@@ -131,6 +133,36 @@ fn neighbors(seed: Int) -> Text {
 test "a plan that buries a field for a time is ruled out, though the wind clears it later" {
   (seed, expected) = each((6, neighbors_6), (11, neighbors_11))
   expect run_on(neighbors(seed)) == 0 and Stdout.out.utf8_lossy() == expected.utf8_lossy()
+}
+
+test "a fence may stand beside the well or on a field, but not on the well" {
+  expect run_on("""
+    \{"columns": 20, "rows": 14, "terrain": \{"invented": 87}, "seed": 8, "seasons": 4, "brush": 20,
+    "fields": [\{"name": "Amina's millet", "from": [3, 7], "to": [8, 11]}],
+    "places": [\{"name": "the well", "from": [6, 5], "buried_at": 7}],
+    "plans": [\{"name": "Over", "fences": [\{"from": [6, 5], "to": [12, 5]}]},
+      \{"name": "Beside", "fences": [\{"from": [7, 5], "to": [12, 5]}]},
+      \{"name": "In the field", "fences": [\{"from": [4, 7], "to": [6, 7]}]}]}
+    """)
+    == 0
+  expect Stdout.out.utf8_lossy() == fence_on_well.utf8_lossy()
+  expect saved_maps().contains("<h3>Over (ruled out)</h3>")
+}
+
+test "a plan's reasons are buried places, buried fields, places with a fence, and then brush" {
+  expect run_on("""
+    \{"columns": 20, "rows": 14, "terrain": \{"invented": 87}, "seed": 1, "seasons": 8, "brush": 9,
+    "fields": [\{"name": "Amina's millet", "from": [3, 7], "to": [8, 11]},
+      \{"name": "Issa's millet", "from": [11, 7], "to": [15, 10]}],
+    "places": [\{"name": "the school", "from": [12, 3], "to": [13, 4], "buried_at": 9},
+      \{"name": "the well", "from": [10, 8]}],
+    "plans": [
+      \{"name": "Hook", "fences": [
+        \{"from": [10, 12], "to": [10, 4]}, \{"from": [13, 3], "to": [13, 3]}]},
+      \{"name": "Slant", "fences": [\{"from": [10, 2], "to": [13, 5]}]}]}
+    """)
+    == 0
+  expect Stdout.out.utf8_lossy() == every_reason.utf8_lossy()
 }
 
 test "a second site file is refused as a name for the maps, before any sand is moved" {
