@@ -62,6 +62,13 @@ pub fn rank(study: Study) -> Ranking uses nothing {
     }
   }
 
+  // In the land that the site file gives that plan, no fence stands on any cell of a marked place.
+  claim if result.recommended is some(best) {
+    every place in study.site.places {
+      every cell in place.cells { not study.site.plans[best].land.fences[cell] }
+    }
+  }
+
   // If any plan is worth building, one is recommended.
   claim if result.recommended is none {
     every plan in 0..study.fenced.size { not is_worth_building(study, plan) }
