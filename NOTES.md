@@ -4,15 +4,13 @@
 - **Should a plan have to spare the wells under several seeds?** Only the file's seed is run. With
   seeds 0 to 99, the example recommends Close hook or Long slant 44 times, and both bury the well
   under its own seed. Running several would be safer, and would take that many times as long.
-- **Should a fence be allowed on a well or a school?** It is, and the plan is only ruled out if the
-  sand then buries the place. The alternative is to refuse such a plan.
 
 ## Rules that must always hold
 1. Sand never appears or vanishes, apart from what's counted crossing the edge of the map.
 2. The two models agree in every cell after every season. If they don't, I get no ranking, and I'm
    shown the first season and place where they parted.
-3. I'm never told to build a plan that buries a well or another marked place, or that buries
-   another field after any season.
+3. I'm never told to build a plan that buries a well or another marked place, that buries
+   another field after any season, or that puts a fence on a marked place.
 4. The recommended plan keeps the most sand off the fields, of those that are safe and that we have
    the brush for.
 5. A wind that makes no sense never moves any sand in the new model.
@@ -25,6 +23,8 @@
   was there at first.
 - A tie goes to the plan that needs less brush, and then to the one that's first in the file.
 - A plan that's ruled out is still run, drawn and listed, after the others and with no rank.
+- A plan's reasons come in this order: buried places, buried fields, places with a fence on them,
+  brush. Within a kind they keep the file's order.
 - A plan that does no better than no fences isn't recommended.
 - A marked place counts as buried if it was after any storm, even if the wind later uncovered it.
 - No plan is recommended while a marked place is buried under it, even if it's buried with no fences
@@ -33,7 +33,8 @@
   season, it holds 5 cm or more above what it holds with no fences after that same season.
 - A buried field gets one line, for the season with the greatest excess, and the earliest on a tie.
 - A slanting fence is a staircase of cells that share sides, and each takes one unit of brush. Fences
-  of one plan that cross share their cell. A fence may run over a field or a marked place.
+  of one plan that cross share their cell. A fence may stand on a field, or beside a marked place.
+- A plan with a fence on any cell of a marked place is ruled out, with one line for each such place.
 - A fence that has sunk rises again with the sand at its foot, as far as where it was built. It's
   buried once its cell holds six slabs more than at first.
 - Sand doesn't slump over the edge of the map.

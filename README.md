@@ -2,8 +2,8 @@
 
 `dunes` helps land managers choose where to put a few brush fences. It blows sand across a map for
 each of their plans, ranks the plans by how much sand they keep off the millet fields, and draws
-maps from before and after. It never recommends a plan that buries a well or another marked place in
-the weather that it ran.
+maps from before and after. It never recommends a plan that puts a fence on a well or another marked
+place, or that buries one of those or a field in the weather that it ran.
 
 It takes over erosion, transport and slumping from an older Rust model, in [legacy/](legacy/), and
 still calls that for wind. Both models run every season, and there's no ranking unless they agree in
@@ -105,8 +105,9 @@ a run ends. All of the Rust code is only tested, and so are the physics' chances
 - Only tested: decoding the JSON, which files are accepted or refused, and that a fence is straight.
 
 **The ranking**
-- Proved: the plan that's chosen to recommend is within the brush, and buries no marked place and no
-  field. No other such plan leaves less sand on the fields, and one is chosen if any beats no fences.
+- Proved: the plan that's chosen to recommend is within the brush, has no fence on a marked place,
+  and buries no marked place and no field. No other such plan leaves less sand on the fields, and one
+  is chosen if any beats no fences.
 - Proved: a marked place is judged by exactly the most sand that each of its cells held, at first or
   after any storm.
 - Proved: a field is buried if, after any season, it holds 5 cm or more of sand, on average, above
@@ -115,6 +116,7 @@ a run ends. All of the Rust code is only tested, and so are the physics' chances
 - All of that is for the one seed in the site file. In other weather the same plan may bury a well.
 - Proved: the ranking has every plan once, in order, with every reason for ruling it out and no
   false one.
+- Only tested: the order of a plan's reasons, and that none is given twice.
 
 **Wind and luck**
 - Proved: a season's wind is refused unless it has at most 123 storms, each of 0 to 60 m/s from one

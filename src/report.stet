@@ -98,6 +98,7 @@ fn describe(study: Study, entry: Entry, objection: Objection) -> Text {
     :buries_place(place) => "buries {place.name}"
     :buries_field(field, worst) =>
       "buries {field.name}, with {worst.slabs} m³ more than no fences after season {worst.season}"
+    :fences_place(place) => "runs a fence over {place.name}"
     :needs_more_brush =>
       "needs {entry.brush} cells of brush, and there's enough for {study.site.brush}"
   }

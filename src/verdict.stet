@@ -6,7 +6,12 @@ import ./trial { Trial }
 // A plan buries a field if it adds a slab for every five cells, which is 5 cm on average.
 const cells_per_burying_slab = 5
 
-pub type Objection = buries_place(Place) | buries_field(Field, Excess) | needs_more_brush
+// A plan's objections are given in this order, and within each kind in the site file's.
+pub type Objection =
+  | buries_place(Place)
+  | buries_field(Field, Excess)
+  | fences_place(Place)
+  | needs_more_brush
 
 // What the claims mean. These are written from the rules in NOTES.md, apart from the code below.
 pub spec fn slabs_on_fields(site: Site, trial: Trial) -> Int {
@@ -21,6 +26,10 @@ spec fn spares_place(place: Place, trial: Trial) -> Bool {
   }
 }
 
+spec fn keeps_clear_of(place: Place, trial: Trial) -> Bool {
+  every cell in place.cells { trial.land.fences.get(cell) == false }
+}
+
 spec fn spares_field(field: Field, trial: Trial, unfenced: Trial) -> Bool {
   every season in 0..=trial.seasons_run {
     25 * extra_after(season, field, trial.history, unfenced.history) < 5 * field.cells.size
@@ -29,7 +38,7 @@ spec fn spares_field(field: Field, trial: Trial, unfenced: Trial) -> Bool {
 
 pub spec fn is_allowed(site: Site, trial: Trial, unfenced: Trial) -> Bool {
   trial.land.fences.count(has_fence => has_fence) <= site.brush
-    and (every place in site.places { spares_place(place, trial) })
+    and (every place in site.places { spares_place(place, trial) and keeps_clear_of(place, trial) })
     and (every field in site.fields { spares_field(field, trial, unfenced) })
 }
 
@@ -39,6 +48,7 @@ pub spec fn is_founded(objection: Objection, site: Site, trial: Trial, unfenced:
     :buries_field(field, worst) => site.fields.has(field)
       and not spares_field(field, trial, unfenced)
       and is_worst(worst, field, trial.history, unfenced.history)
+    :fences_place(place) => site.places.has(place) and not keeps_clear_of(place, trial)
     :needs_more_brush => trial.land.fences.count(has_fence => has_fence) > site.brush
   }
 }
@@ -55,6 +65,12 @@ pub fn is_buried(place: Place, trial: Trial) -> Bool {
   claim result == not spares_place(place, trial)
 
   place.cells.any(cell => trial.peaks[cell] - trial.land.first_heights[cell] >= place.buried_at)
+}
+
+fn is_fenced_over(place: Place, trial: Trial) -> Bool {
+  claim result == not keeps_clear_of(place, trial)
+
+  place.cells.any(cell => trial.land.fences[cell])
 }
 
 fn is_sacrificed(field: Field, worst: Excess) -> Bool {
@@ -95,6 +111,24 @@ pub fn objections(site: Site, trial: Trial, unfenced: Trial, worst: [Excess]) ->
     invariant every objection in found { is_founded(objection, site, trial, unfenced) }
 
     if is_sacrificed(field, worst[at]) { found.push(:buries_field(field, worst[at])) }
+  }
+
+  for at, place in site.places {
+    invariant every done in site.places {
+      spares_place(done, trial) or found.has(:buries_place(done))
+    }
+
+    invariant every done, field in site.fields {
+      spares_field(field, trial, unfenced) or found.has(:buries_field(field, worst[done]))
+    }
+
+    invariant every done in site.places[..at] {
+      keeps_clear_of(done, trial) or found.has(:fences_place(done))
+    }
+
+    invariant every objection in found { is_founded(objection, site, trial, unfenced) }
+
+    if is_fenced_over(place, trial) { found.push(:fences_place(place)) }
   }
 
   if trial.land.brush() > site.brush { found.push(:needs_more_brush) }

@@ -75,3 +75,22 @@ test "a place is buried by what any one of its cells gains, and not by what was 
   expect objections(with_well, trial, trial, [excess.at_first])
     == [:buries_place(Place { ..well, cells: [1, 2] })]
 }
+
+test "a fence on any cell of a place counts once, and one beside it doesn't" {
+  heights = List.filled(6, Size(0))
+  village = strip_site(
+    heights,
+    `{"name": "Millet", "from": [0, 0], "to": [0, 0]}`,
+    `{"name": "School", "from": [4, 0], "to": [2, 0]}, {"name": "Well", "from": [1, 0]}`,
+  )
+
+  brush = each(0..=6)
+  (school, well) = (village.places[0], village.places[1])
+  expected: List<Objection> = match brush {
+    0 | 1 => []
+    2 => [:fences_place(well)]
+    else => [:fences_place(school), :fences_place(well), :needs_more_brush]
+  }
+
+  expect objections(village, lying(heights, brush), lying(heights), [excess.at_first]) == expected
+}
