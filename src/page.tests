@@ -153,6 +153,58 @@ test "the outlines and the axes line up with the sand's cells, which are 64 pixe
     == ["160 397", "480 141", "32 269", "32 -6", "352 -6", "-13 36", "-13 356"]
 }
 
+data Area { left: Int, top: Int, right: Int, bottom: Int }
+
+fn Area.holds(self, other: Area) -> Bool {
+  @left <= other.left and other.right <= @right and @top <= other.top and other.bottom <= @bottom
+}
+
+fn Area.overlaps(self, other: Area) -> Bool {
+  @left < other.right and other.left < @right and @top < other.bottom and other.top < @bottom
+}
+
+// Where each text on a map is written. In a wide bold font of 12 pixels, a digit is 8.4 across.
+fn written_areas(figure: Str) -> List<Area> {
+  figure.split_text("<text").list()[1..].map(rest => {
+    source = "<text" + rest.cut_text("</text>").0
+    tag = tags(source, "text")[0]
+    (x, y) = (number(attribute(tag, "x")), number(attribute(tag, "y")))
+    half = (42 * words(source).join("").char_count()).ceil_div(10)
+    Area { left: x - half, top: y - 10, right: x + half, bottom: y + 3 }
+  })
+}
+
+fn view_of(figure: Str) -> Area {
+  view = figure.split_text(`viewBox="`).list()[1].cut('"').0.words().map(word => number(word))
+  Area { left: view[0], top: view[1], right: view[0] + view[2], bottom: view[1] + view[3] }
+}
+
+// Every map has every name in full, and nothing on it is cut off or written over anything else.
+fn expect_legible(results: Study) {
+  names =
+    results.site.fields.map(field => field.name) + results.site.places.map(place => place.name)
+  figures = contents(page_of(results), "figure")
+  expect figures.size == 4
+  for figure in figures {
+    (view, areas, texts) = (view_of(figure), written_areas(figure), words(figure))
+    expect names.filter(name => not texts.has(name)) == []
+    expect areas.filter(area => not view.holds(area)) == []
+    for at, area in areas {
+      expect areas[..at].filter(other => other.overlaps(area)) == []
+    }
+  }
+}
+
+test "long names can be read at the map's edges, and side by side" {
+  expect_legible(study.run(site.parse("""
+    \{"columns": 20, "rows": 14, "terrain": \{"invented": 87}, "seed": 6, "seasons": 1, "brush": 20,
+    "fields": [\{"name": "The women's cooperative millet", "from": [0, 7], "to": [1, 11]}],
+    "places": [\{"name": "the old well by the east track", "from": [19, 13], "buried_at": 9},
+      \{"name": "the cattle trough", "from": [18, 13], "buried_at": 9}],
+    "plans": [\{"name": "Short wall", "fences": [\{"from": [5, 5], "to": [8, 5]}]}]}
+    """)))
+}
+
 test "the page has the report's tables and conclusions" {
   results = dune_field(1, 4)
   ranked = ranking.rank(results)
