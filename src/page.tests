@@ -205,6 +205,42 @@ test "long names can be read at the map's edges, and side by side" {
     """)))
 }
 
+table Shape | columns: Int | rows: Int {
+  one_cell  | 1            | 1
+  village   | 20           | 14
+  wide      | 256          | 12
+  one_row   | 256          | 1
+  tall      | 1            | 256
+}
+
+// A place's corner is counted from the map's south-east one, so small numbers make a crowd there.
+data Spot { west: u8, north: u8, columns: u8, rows: u8, name_length: u8 }
+
+fn spotted(shape: Shape, spots: [Spot]) -> Study {
+  places = List.filled_by(spots.size, at => {
+    spot = spots[at]
+    x = shape.columns - 1 - Int(spot.west) % shape.columns
+    y = shape.rows - 1 - Int(spot.north) % shape.rows
+    to = [x - Int(spot.columns) % (x + 1), y - Int(spot.rows) % (y + 1)]
+    name = "Well {at}{"W".repeat(spot.name_length)}"
+    "\{\"name\": \"{name}\", \"from\": [{x}, {y}], \"to\": {to}}"
+  })
+
+  study.run(site.parse("""
+    \{"columns": {shape.columns}, "rows": {shape.rows}, "terrain": \{"invented": 1}, "seed": 1,
+    "seasons": 1, "brush": 0, "places": [{places.join(", ")}],
+    "fields": [\{"name": "Millet", "from": [0, 0], "to": [{shape.columns / 2}, {shape.rows - 1}]}],
+    "plans": [\{"name": "Nothing", "fences": []}]}
+    """))
+}
+
+test "names can be read on a map of any shape, however long and crowded they are" (
+  shape: Shape,
+  spots: List<Spot>,
+) {
+  expect_legible(spotted(shape, spots))
+}
+
 test "the page has the report's tables and conclusions" {
   results = dune_field(1, 4)
   ranked = ranking.rank(results)
