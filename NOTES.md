@@ -42,6 +42,8 @@
 - If several cells differ in the first bad season, the one shown is the first row by row from the
   north-west, in the first run that differs. No fences is run first, then the plans in file order.
 - A run that gives no ranking prints no report, and leaves any older maps file as it was.
+- On every map, it's clear which outline has which name. No name is cut off or written over another,
+  and no number hides an outline or a fence.
 - A site needs a field and a plan. A name in the JSON that the format doesn't have is an error.
 - Two plans can't have names that differ only in case, extra or unusual spaces, or invisible
   characters, and nor can two of the fields and places. No plan can be called "No fences".

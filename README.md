@@ -42,6 +42,12 @@ Open tmp/maps.html in a browser for the maps. The printed report includes:
 | 3 | The maps or the report couldn't be written. |
 | 4 | The Rust code returned impossible wind or terrain. |
 
+On each map, the fields and marked places have numbers. A line runs from each number to a dot inside
+its outline, and a key under the map gives its name and its corners. There's no limit on how many
+there are, or on a name's length. But where many are crowded together the lines can cross or pass
+under other numbers, and on the largest grids, neighboring cells' dots run together. There, go by the
+corners in the key.
+
 The example takes well under a second. The largest grid takes about a sixth of a second for each
 plan and season.
 
@@ -132,4 +138,6 @@ a run ends. All of the Rust code is only tested, and so are the physics' chances
 - Only tested: that the site file is spared if it has such a name, and that good names are accepted.
 - Only tested: what they show, and the exit codes. The tests read each cell of the maps back through
   the legend and compare it with the Rust model's sand, and try the report's conclusions on every
-  mix of three plans that help, do nothing or need too much brush.
+  mix of three plans that help, do nothing or need too much brush. They also follow each number to
+  its outline and its name, and check that none is cut off or covered. That goes by the SVG's
+  coordinates and a wide font, and not by a browser.

@@ -101,7 +101,7 @@ test "each plan has two maps, and the well is red only after the plans that bury
   expect sections[0].starts_with("<h3>North wall (recommended)</h3>")
   expect sections[3].starts_with("<h3>Close hook (ruled out)</h3>")
 
-  red_outline = "stroke=\"{picture.buried_place_color}\""
+  red_outline = "fill=\"none\" stroke=\"{picture.buried_place_color}\""
   expect sections.map(section => section.count(red_outline)) == [0, 0, 0, 1, 1, 0]
   expect not sections[3].cut_text("</figure>").0.contains(red_outline)
 }

@@ -1,5 +1,6 @@
 // The report as one HTML file that needs no network, with maps from before and after each plan.
 import markup
+import ./marks { Mark }
 import ./picture { Shade }
 import ./ranking { Ranking }
 import ./report
@@ -10,6 +11,7 @@ import ./trial { Trial }
 const style: Html = embed "style.html"
 
 pub fn html(study: Study, ranking: Ranking) -> Html uses nothing {
+  marks = picture.marks_of(study.site)
   var sections = List<Html>()
   for entry in ranking.entries {
     status = if ranking.recommended == entry.plan {
@@ -21,10 +23,10 @@ pub fn html(study: Study, ranking: Ranking) -> Html uses nothing {
     }
 
     name = study.site.plans[entry.plan].name
-    sections.push(before_and_after(study, name + status, study.fenced[entry.plan]))
+    sections.push(before_and_after(study, marks, name + status, study.fenced[entry.plan]))
   }
 
-  sections.push(before_and_after(study, unfenced_name, study.unfenced))
+  sections.push(before_and_after(study, marks, unfenced_name, study.unfenced))
 
   var conclusions = List<Html>()
   for sentence in report.conclusions(study, ranking) { conclusions.push("<p>{sentence}</p>") }
@@ -40,7 +42,8 @@ pub fn html(study: Study, ranking: Ranking) -> Html uses nothing {
     {table_of(report.ranking_rows(study, ranking))}
     {conclusions}
     <h2>Maps</h2>
-    <p>North is up, and a cell is 2 m square.</p>
+    <p>North is up, and a cell is 2 m square. A line runs from each number to a dot in its field or
+    place, and the key under each map has the names.</p>
     {legend()}
     {sections}
     <h2>All of the sand, in cubic meters</h2>
@@ -50,13 +53,13 @@ pub fn html(study: Study, ranking: Ranking) -> Html uses nothing {
     """
 }
 
-fn before_and_after(study: Study, heading: Str, trial: Trial) -> Html {
+fn before_and_after(study: Study, marks: [Mark], heading: Str, trial: Trial) -> Html {
   after = "After {trial.seasons_run.with_noun("season", "seasons")}"
   start = Trial.start(trial.land, trial.seed)
   """
     <section><h3>{heading}</h3>
-    <figure>{picture.draw(study.site, start, "Before")}<figcaption>Before</figcaption></figure>
-    <figure>{picture.draw(study.site, trial, after)}<figcaption>{after}</figcaption></figure>
+    <figure><figcaption>Before</figcaption>{picture.draw(study.site, marks, start, "Before")}</figure>
+    <figure><figcaption>{after}</figcaption>{picture.draw(study.site, marks, trial, after)}</figure>
     </section>
     """
 }

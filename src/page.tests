@@ -5,6 +5,8 @@ import ./land { Land }
 import ./old_model { OldModel }
 import ./site
 
+const long_names_report: Str = embed "../test/expected/long_names.txt"
+
 // It's wider than it's high, and has every shade. The tower slumps over the well and over one end
 // of Wall's fence. The plans are ranked in another order than the file's.
 fn dune_field(seed: u64, seasons: Int) -> Study {
@@ -148,9 +150,9 @@ test "the outlines and the axes line up with the sand's cells, which are 64 pixe
     ("marked place", [0, 128, 64, 128]),
   ]
 
-  expect words(figure)[1..8] == ["Millet", "Well", "School", "0", "5", "0", "5"]
-  expect tags(figure, "text").map(label => "{attribute(label, "x")} {attribute(label, "y")}")
-    == ["160 397", "480 141", "32 269", "32 -6", "352 -6", "-13 36", "-13 356"]
+  expect words(figure)[2..9] == ["1", "2", "3", "0", "5", "0", "5"]
+  expect tags(figure, "text")[3..].map(label => "{attribute(label, "x")} {attribute(label, "y")}")
+    == ["32 -6", "352 -6", "-13 36", "-13 356"]
 }
 
 data Area { left: Int, top: Int, right: Int, bottom: Int }
@@ -192,17 +194,71 @@ fn expect_legible(results: Study) {
     for at, area in areas {
       expect areas[..at].filter(other => other.overlaps(area)) == []
     }
+
+    expect_marks_lead_to_names(results.site, figure)
+  }
+}
+
+fn numbers(tag: html_reader.Tag, names: [Str]) -> List<Int> {
+  names.map(name => number(attribute(tag, name)))
+}
+
+// Follows each number on a map to its name in the key, and along its line to that name's outline.
+// No mark may hide another, a dot, an outline or a fence.
+fn expect_marks_lead_to_names(village: site.Site, figure: Str) {
+  named = village.fields.map(field => (field.name, field.cells))
+    + village.places.map(place => (place.name, place.cells))
+  map = village.unfenced.grid
+  scale = 512 / max(map.columns, map.rows)
+  (key, lines, badges) = (contents(figure, "li"), tags(figure, "line"), tags(figure, "ellipse"))
+  (labels, dots) = (figure.split_text(`<text class="mark"`).list()[1..], tags(figure, "circle"))
+  expect [key.size, lines.size, badges.size, labels.size, dots.size].all(size => size == named.size)
+
+  (view, written) = (view_of(figure), written_areas(figure))
+  var covered = List<Area>(), pointed_at = List<Area>()
+  for at, (name, cells) in named {
+    (first, last) = (map.point_of(cells[0]), map.point_of(cells[cells.size - 1]))
+    to = if cells.size > 1 { " to [{last.x}, {last.y}]" } else { "" }
+    expect words(key[at]) == ["{at + 1}", name, "[{first.x}, {first.y}]{to}"]
+    expect labels[at].contains(">{at + 1}</text>")
+
+    [x, y, across, down] = numbers(badges[at], ["cx", "cy", "rx", "ry"]) else panic("four")
+    badge = Area { left: x - across, top: y - down, right: x + across, bottom: y + down }
+    expect badge.holds(written[at]) and view.holds(badge)
+    expect not covered.any(other => other.overlaps(badge))
+    covered.push(badge)
+
+    [dot_x, dot_y] = numbers(dots[at], ["cx", "cy"]) else panic("two")
+    expect numbers(lines[at], ["x1", "y1", "x2", "y2"]) == [x, y, dot_x, dot_y]
+    expect cells.has(dot_y / scale * map.columns + dot_x / scale)
+    pointed_at.push(Area { left: dot_x - 2, top: dot_y - 2, right: dot_x + 2, bottom: dot_y + 2 })
+  }
+
+  expect not pointed_at.any(dot => covered.any(badge => badge.overlaps(dot)))
+  for rect in tags(figure, "rect") {
+    [left, top, width, height] = numbers(rect, ["x", "y", "width", "height"]) else panic("four")
+    outline = Area { left, top, right: left + width, bottom: top + height }
+    expect covered.all(badge => outline.holds(badge) or not outline.overlaps(badge))
+  }
+
+  for cell, has_fence in village.plans[0].land.fences {
+    if not has_fence { continue }
+    (left, top) = (cell % map.columns * scale, cell / map.columns * scale)
+    fence = Area { left, top, right: left + scale, bottom: top + scale }
+    expect not covered.any(badge => badge.overlaps(fence))
   }
 }
 
 test "long names can be read at the map's edges, and side by side" {
-  expect_legible(study.run(site.parse("""
+  results = study.run(site.parse("""
     \{"columns": 20, "rows": 14, "terrain": \{"invented": 87}, "seed": 6, "seasons": 1, "brush": 20,
     "fields": [\{"name": "The women's cooperative millet", "from": [0, 7], "to": [1, 11]}],
     "places": [\{"name": "the old well by the east track", "from": [19, 13], "buried_at": 9},
       \{"name": "the cattle trough", "from": [18, 13], "buried_at": 9}],
     "plans": [\{"name": "Short wall", "fences": [\{"from": [5, 5], "to": [8, 5]}]}]}
-    """)))
+    """))
+  expect_legible(results)
+  expect report.text(results, ranking.rank(results)) == long_names_report
 }
 
 table Shape | columns: Int | rows: Int {
@@ -230,7 +286,8 @@ fn spotted(shape: Shape, spots: [Spot]) -> Study {
     \{"columns": {shape.columns}, "rows": {shape.rows}, "terrain": \{"invented": 1}, "seed": 1,
     "seasons": 1, "brush": 0, "places": [{places.join(", ")}],
     "fields": [\{"name": "Millet", "from": [0, 0], "to": [{shape.columns / 2}, {shape.rows - 1}]}],
-    "plans": [\{"name": "Nothing", "fences": []}]}
+    "plans": [\{"name": "Slant", "fences": [
+      \{"from": [0, 0], "to": [{shape.columns - 1}, {shape.rows - 1}]}]}]}
     """))
 }
 
@@ -239,6 +296,12 @@ test "names can be read on a map of any shape, however long and crowded they are
   spots: List<Spot>,
 ) {
   expect_legible(spotted(shape, spots))
+}
+
+test "when a map has no room for all of its marks, the picture grows" {
+  spots =
+    List.filled_by(120, at => Spot { west: 0, north: u8(at), columns: 0, rows: 0, name_length: 0 })
+  expect_legible(spotted(:tall, spots))
 }
 
 test "the page has the report's tables and conclusions" {

@@ -1,6 +1,7 @@
-// Draws a trial as it stands, as an SVG map with north at the top.
+// Draws a trial as it stands, as an SVG map with north at the top, and a key to its marks.
 import markup
 import ./grid { Grid }
+import ./marks { Area, Mark, area_of }
 import ./site { Site }
 import ./trial { Trial }
 import ./verdict
@@ -29,29 +30,62 @@ fn shade_of(height: Size) -> Shade {
   Shade.all.last_where(shade => shade.from <= height) else panic("the first shade starts at 0")
 }
 
-pub fn draw(site: Site, trial: Trial, title: Str) -> Html {
+// How many pixels a cell is across.
+fn scale_of(map: Grid) -> Int { longer_side / max(map.columns, map.rows) }
+
+// The fields are numbered first, and then the places. All of a site's maps have the same marks, so
+// they keep clear of every plan's fences.
+pub fn marks_of(site: Site) -> List<Mark> {
+  map = site.unfenced.grid
+  outlines = site.fields.map(field => field.cells) + site.places.map(place => place.cells)
+  fences = List.filled_by(map.size(), cell => site.plans.any(plan => plan.land.fences[cell]))
+  marks.lay_out(map, scale_of(map), outlines, fences)
+}
+
+// A field or a marked place.
+data Feature { name: Str, cells: [Size], color: Str }
+
+pub fn draw(site: Site, site_marks: [Mark], trial: Trial, title: Str) -> Html {
   (land, heights) = (trial.land, trial.sand.heights)
   map = land.grid
-  scale = longer_side / max(map.columns, map.rows)
+  scale = scale_of(map)
 
   var layers =
     Shade.all.map(shade => fill(map, shade.color, cell => shade_of(heights[cell]) == shade))
   layers.push(fill(map, buried_fence_color, cell => land.fences[cell]))
   layers.push(fill(map, fence_color, cell => land.standing_fence(cell, heights[cell]) is not none))
 
-  var marks = site.fields.map(field => outline(map, scale, field.cells, field_color, field.name))
-  for place in site.places {
-    color = if verdict.is_buried(place, trial) { buried_place_color } else { place_color }
-    marks.push(outline(map, scale, place.cells, color, place.name))
+  var features = List<Feature>()
+  for field in site.fields {
+    features.push(Feature { name: field.name, cells: field.cells, color: field_color })
   }
 
-  (width, height) = (map.columns * scale + 2 * margin, map.rows * scale + 2 * margin)
+  for place in site.places {
+    color = if verdict.is_buried(place, trial) { buried_place_color } else { place_color }
+    features.push(Feature { name: place.name, cells: place.cells, color })
+  }
+
+  // The numbers are drawn last, so that no line runs over one.
+  var outlines = List<Html>(), pointers = List<Html>(), badges = List<Html>(), key = List<Html>()
+  var right = map.columns * scale + margin, bottom = map.rows * scale + margin
+  for at, feature in features {
+    mark = site_marks[at]
+    outlines.push(outline(area_of(map, scale, feature.cells), feature.color))
+    pointers.push(pointer(mark, feature.color))
+    badges.push(badge(mark.slot, at + 1, feature.color))
+    key.push(key_entry(map, at + 1, feature))
+    right = max(right, mark.slot.right)
+    bottom = max(bottom, mark.slot.bottom)
+  }
+
+  (width, height) = (margin + right, margin + bottom)
   """
     <svg role="img" viewBox="{-margin} {-margin} {width} {height}" width="{width}">
     <title>{title}</title>
     <g transform="scale({scale})" shape-rendering="crispEdges">{layers}</g>
-    {marks}{axes(map, scale)}
+    {outlines}{pointers}{badges}{axes(map, scale)}
     </svg>
+    <ul class="names">{key}</ul>
     """
 }
 
@@ -73,15 +107,37 @@ fn fill(map: Grid, color: Str, is_chosen: fn(Size) -> Bool) -> Html {
   "<path fill='{color}' d='{path}'/>"
 }
 
-// The cells are a rectangle's, row by row.
-fn outline(map: Grid, scale: Int, cells: [Size], color: Str, name: Str) -> Html {
-  (first, last) = (map.point_of(cells[0]), map.point_of(cells[cells.size - 1]))
-  (x, y) = (first.x * scale, first.y * scale)
-  (width, height) = ((last.x - first.x + 1) * scale, (last.y - first.y + 1) * scale)
+fn outline(area: Area, color: Str) -> Html {
+  (width, height) = (area.right - area.left, area.bottom - area.top)
   """
-    <rect x="{x}" y="{y}" width="{width}" height="{height}" fill="none" stroke="{color}" stroke-width="2"/>
-    <text class="name" x="{x + width / 2}" y="{y + height + 13}" fill="{color}">{name}</text>
+    <rect x="{area.left}" y="{area.top}" width="{width}" height="{height}" fill="none" stroke="{color}" stroke-width="2"/>
     """
+}
+
+fn pointer(mark: Mark, color: Str) -> Html {
+  (x, y) = mark.slot.center()
+  (dot_x, dot_y) = mark.dot
+  """
+    <line x1="{x}" y1="{y}" x2="{dot_x}" y2="{dot_y}" stroke="{color}" stroke-width="1.5"/>
+    <circle cx="{dot_x}" cy="{dot_y}" r="2" fill="{color}"/>
+    """
+}
+
+fn badge(slot: Area, number: Int, color: Str) -> Html {
+  (x, y) = slot.center()
+  """
+    <ellipse cx="{x}" cy="{y}" rx="{x - slot.left - 1}" ry="{y - slot.top - 1}" fill="#fff" stroke="{color}"/>
+    <text class="mark" x="{x}" y="{y + 4}" fill="{color}">{number}</text>
+    """
+}
+
+// The points tell outlines apart where they're too small or crowded to. `bdi` keeps a name that's
+// written from right to left from reordering the numbers around it.
+fn key_entry(map: Grid, number: Int, feature: Feature) -> Html {
+  cells = feature.cells
+  (first, last) = (map.point_of(cells[0]), map.point_of(cells[cells.size - 1]))
+  to = if first == last { "" } else { " to [{last.x}, {last.y}]" }
+  "<li><strong>{number}</strong> <bdi>{feature.name}</bdi> <small>[{first.x}, {first.y}]{to}</small></li>"
 }
 
 // Numbers the cells as the site file does, so that a fence can be planned from the map.
@@ -109,7 +165,7 @@ test "a run of cells is one rectangle, and stops at the end of its row" {
 
 test "an outline goes around all of its cells" {
   map = Grid { columns: 4, rows: 4 }
-  expect outline(map, 10, map.rectangle(11, 5), "red", "A")
+  expect outline(area_of(map, 10, map.rectangle(11, 5)), "red")
     .text()
     .contains(`x="10" y="10" width="30" height="20"`)
 }

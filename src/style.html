@@ -4,10 +4,11 @@ table { border-collapse: collapse }
 th, td { padding: .25rem .8rem; text-align: right; border-bottom: 1px solid #ddd }
 th:first-child, td:first-child { text-align: left }
 section { break-inside: avoid }
-figure { display: inline-block; margin: 0; max-width: 100% }
+figure { display: inline-block; margin: 0; max-width: 100%; vertical-align: top }
 figcaption { text-align: center }
 svg { max-width: 100%; vertical-align: middle }
 text { font-size: 12px; text-anchor: middle }
-.name { font-weight: bold; paint-order: stroke; stroke: #fff; stroke-width: 3px }
+.mark { font-weight: bold }
+.names { list-style: none; margin: 0; padding: 0 26px; max-width: 512px; overflow-wrap: anywhere }
 .key { white-space: nowrap; margin-right: .8rem }
 </style>

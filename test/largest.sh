@@ -2,12 +2,12 @@
 # Runs the largest grid through the built program, with invented dunes and with the tallest cliff.
 set -eu
 
-# Prints a site with this terrain, for this many seasons.
+# Prints a site with this terrain, for this many seasons, and with any more places.
 site() {
   cat <<END
 {"columns": 256, "rows": 256, "terrain": $1, "seed": 18446744073709551615, "seasons": $2,
  "brush": 511, "fields": [{"name": "Millet", "from": [60, 150], "to": [120, 200]}],
- "places": [{"name": "Well", "from": [0, 255]}],
+ "places": [${3:-}{"name": "Well", "from": [0, 255]}],
  "plans": [{"name": "Slant", "fences": [{"from": [0, 0], "to": [255, 255]}]}]}
 END
 }
@@ -21,6 +21,15 @@ check() {
 
 site '{"invented": 1}' 12 > site.json
 check
+
+# Far more places than the map has room to number.
+wells=$(awk 'BEGIN {
+  for (at = 0; at < 4096; at++)
+    printf "{\"name\": \"Well %d\", \"from\": [%d, %d]},\n", at, at % 64 * 4, int(at / 64) * 4
+}')
+site '{"invented": 1}' 1 "$wells" > site.json
+check
+test "$(grep -c 'class="mark"' maps.html)" = $((4 * 4098))
 
 cliff=$(awk 'BEGIN {
   for (x = 0; x < 256; x++) row = row (x ? "," : "") (x < 128 ? 0 : 400)

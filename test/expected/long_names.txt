@@ -1,0 +1,13 @@
+The Stet and Rust models agreed in every cell, each season for 1 season.
+
+Sand on the fields at the end, in cubic meters:
+Plan        Rank  Brush  The women's cooperative millet  In all  Kept off
+Short wall     1      4                               5       5         7
+No fences             0                              12      12         0
+
+Recommended: Short wall.
+
+All of the sand, in cubic meters:
+Plan        At first  Blown in  Blown out  At the end
+Short wall       224       271        127         368
+No fences        224       271        136         359
