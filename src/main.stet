@@ -16,12 +16,13 @@ import ./wind
 // No ranking is made once a season has failed its checks.
 claim before ranking.rank(_) { Trial.next_season never failed }
 
-// A file is only ever changed under a web page's name, and never through a link, which could lead
-// to a file of any name.
+// The only file that's ever changed is the one named for the maps. That's a web page's name, and
+// not a link, which could lead to a file of any name.
 claim never uses files except [files.read, io.save]
 
 claim before io.save(path, _) {
-  is_page_name(path.bytes)
+  (any cli.read<Options>(_, _, _, _, _) returned options { path == options.maps.path() })
+    and is_page_name(path.bytes)
     and last file_details.metadata(path, false) returned found
     and found?.kind != :link
 }
