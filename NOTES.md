@@ -35,8 +35,8 @@
 - A slanting fence is a staircase of cells that share sides, and each takes one unit of brush. Fences
   of one plan that cross share their cell. A fence may stand on a field, or beside a marked place.
 - A plan with a fence on any cell of a marked place is ruled out, with one line for each such place.
-- A fence that has sunk rises again with the sand at its foot, as far as where it was built. It's
-  buried once its cell holds six slabs more than at first.
+- In both models, a fence sinks with the sand at its foot, and rises again with it as far as where it
+  was built. It's buried once its cell holds six slabs more than at first.
 - Sand doesn't slump over the edge of the map.
 - Different counts of sand crossing the edge are a mismatch too, even if the heights agree.
 - If several cells differ in the first bad season, the one shown is the first row by row from the
