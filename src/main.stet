@@ -11,6 +11,7 @@ import ./report
 import ./site
 import ./study { Study }
 import ./trial { Trial }
+import ./weather
 import ./wind
 
 // No ranking is made once a season has failed its checks.
@@ -70,7 +71,7 @@ fn read_site(options: Options) -> site.Site {
 fn try_plans(site: site.Site) -> Study {
   study.run(site) catch e {
     (cause, why) = match e {
-      study.Parted(parted) => (Cause.models_parted, report.parting(parted))
+      weather.Parted(parted) => (Cause.models_parted, report.parting(parted))
       wind.BadWind(bad) => (Cause.bad_rust_answer, bad.message())
     }
 

@@ -3,9 +3,10 @@ import unicode
 import ./excess
 import ./ranking { Entry, Ranking }
 import ./site { unfenced_name }
-import ./study { Parted, Study }
+import ./study { Study }
 import ./trial { Trial }
 import ./verdict { Objection }
+import ./weather { Parted }
 import ./wind
 
 pub fn text(study: Study, ranking: Ranking) -> Text uses nothing {
@@ -40,10 +41,10 @@ pub fn ranking_rows(study: Study, ranking: Ranking) -> List<List<Text>> {
   for at, entry in ranking.entries {
     rank = if entry.objections.is_empty() { "{at + 1}" } else { "-" }
     name = study.site.plans[entry.plan].name
-    rows.push(ranking_row(study, ranking, name, rank, study.fenced[entry.plan]))
+    rows.push(ranking_row(study, ranking, name, rank, study.weather.fenced[entry.plan]))
   }
 
-  rows.push(ranking_row(study, ranking, unfenced_name, "", study.unfenced))
+  rows.push(ranking_row(study, ranking, unfenced_name, "", study.weather.unfenced))
   rows
 }
 
@@ -57,10 +58,10 @@ fn ranking_row(study: Study, ranking: Ranking, name: Str, rank: Str, trial: Tria
 pub fn budget_rows(study: Study, ranking: Ranking) -> List<List<Text>> {
   var rows: List<List<Text>> = [["Plan", "At first", "Blown in", "Blown out", "At the end"]]
   for entry in ranking.entries {
-    rows.push(budget_row(study.site.plans[entry.plan].name, study.fenced[entry.plan]))
+    rows.push(budget_row(study.site.plans[entry.plan].name, study.weather.fenced[entry.plan]))
   }
 
-  rows + [budget_row(unfenced_name, study.unfenced)]
+  rows + [budget_row(unfenced_name, study.weather.unfenced)]
 }
 
 fn budget_row(name: Str, trial: Trial) -> List<Text> {
@@ -93,7 +94,7 @@ fn recommendation(study: Study, ranking: Ranking) -> Text {
 
 fn describe(study: Study, entry: Entry, objection: Objection) -> Text {
   match objection {
-    :buries_place(place) if verdict.is_buried(place, study.unfenced) =>
+    :buries_place(place) if verdict.is_buried(place, study.weather.unfenced) =>
       "leaves {place.name} buried, as it would be with no fences"
     :buries_place(place) => "buries {place.name}"
     :buries_field(field, worst) =>

@@ -1,5 +1,7 @@
+import ./land { Land }
 import ./old_model { SeasonEnd }
 import ./sand { Sand }
+import ./trial { Mismatch }
 
 fn two_plans(seasons: Int = 3) -> Site {
   site.parse("""
@@ -20,13 +22,14 @@ fn state(trial: Trial) -> (Land, u64, Size, Sand, List<Size>) {
 
 test "a plan with no fences has exactly the luck of the unfenced land" {
   study = run(two_plans())
-  expect state(study.fenced[0]) == state(study.unfenced)
-  expect study.fenced[1].sand != study.unfenced.sand
+  expect state(study.weather.fenced[0]) == state(study.weather.unfenced)
+  expect study.weather.fenced[1].sand != study.weather.unfenced.sand
 
   again = run(two_plans())
-  expect again.site == study.site and state(again.unfenced) == state(study.unfenced)
-  expect again.worst == study.worst
-  expect again.fenced.map(trial => state(trial)) == study.fenced.map(trial => state(trial))
+  expect again.site == study.site and state(again.weather.unfenced) == state(study.weather.unfenced)
+  expect again.weather.worst == study.weather.worst
+  expect again.weather.fenced.map(trial => state(trial))
+    == study.weather.fenced.map(trial => state(trial))
 }
 
 test "of seasons that tie for a field's worst excess, the earliest is kept" {
@@ -40,7 +43,8 @@ test "of seasons that tie for a field's worst excess, the earliest is kept" {
   calm = first.map(end => SeasonEnd { ..end, blown_in: 0, blown_out: 0 })
   for answer in first + calm + calm { OldModel.run_season.answer_next(answer) }
 
-  expect one_season.worst[1][1].season == 1 and run(two_plans()).worst == one_season.worst
+  expect one_season.weather.worst[1][1].season == 1
+    and run(two_plans()).weather.worst == one_season.weather.worst
 }
 
 test "the Rust tables give every plan the same storms in a season" {
