@@ -70,12 +70,13 @@ fn read_site(options: Options) -> site.Site {
 
 fn try_plans(site: site.Site) -> Study {
   study.run(site) catch e {
-    (cause, why) = match e {
-      weather.Parted(parted) => (Cause.models_parted, report.parting(parted))
-      wind.BadWind(bad) => (Cause.bad_rust_answer, bad.message())
+    (cause, why, seed) = match e {
+      weather.Parted(parted) => (Cause.models_parted, report.parting(parted), parted.seed)
+      wind.BadWind(bad) => (Cause.bad_rust_answer, bad.message(), bad.seed)
     }
 
-    fail Failure { cause, message: "no ranking, because {why}" }
+    which = if site.weathers > 1 { " (in the weather with seed {seed})" } else { "" }
+    fail Failure { cause, message: "no ranking, because {why}{which}" }
   }
 }
 

@@ -11,6 +11,7 @@ const neighbors_6: [u8] = embed "../test/expected/neighbors_6.txt"
 const neighbors_11: [u8] = embed "../test/expected/neighbors_11.txt"
 const fence_on_well: [u8] = embed "../test/expected/fence_on_well.txt"
 const every_reason: [u8] = embed "../test/expected/every_reason.txt"
+const two_walls_1: [u8] = embed "../test/expected/two_walls_1.txt"
 
 with Env = FakeEnv.new(),
   Fs, Disk, FileInfo, FileControl = FakeDisk.new(),
@@ -249,4 +250,56 @@ test "a run that gives no ranking leaves older maps as they were" {
 test "a report that couldn't be printed isn't a success" {
   Stdout.lost = true
   expect run_on(village) == 3 and Log.lines[0].contains("the output is incomplete")
+}
+
+// Near wall keeps more sand off, and spares the well with seed 28 but not with the next three.
+fn two_walls(weathers: Int) -> Text {
+  """
+    \{"columns": 20, "rows": 14, "terrain": \{"invented": 87}, "seed": 28, "weathers": {weathers},
+    "seasons": 4, "brush": 20,
+    "fields": [\{"name": "Amina's millet", "from": [3, 7], "to": [8, 11]},
+      \{"name": "Issa's millet", "from": [11, 7], "to": [15, 10]}],
+    "places": [\{"name": "the well", "from": [9, 5]}],
+    "plans": [\{"name": "Near wall", "fences": [\{"from": [4, 4], "to": [16, 4]}]},
+      \{"name": "Far wall", "fences": [\{"from": [6, 2], "to": [16, 2]}]}]}
+    """
+}
+
+test "one weather gives the same report and maps as leaving weathers out" {
+  expect run_on(two_walls(1)) == 0 and Stdout.out.utf8_lossy() == two_walls_1.utf8_lossy()
+  maps = saved_maps()
+  expect run_on(two_walls(1).replace(`"weathers": 1,`, "")) == 0 and saved_maps() == maps
+  expect not maps.contains("seed") and not maps.contains("weather")
+}
+
+test "no weathers, or more than 100, are refused" {
+  expect run_on(two_walls(each(0, 101))) == 2 and Stdout.out == ""
+  expect Log.lines[0].contains("weathers")
+}
+
+test "a mismatch in a later weather halts the whole ranking, and gives that weather's seed" {
+  // Spoil Near wall's second season in the third weather.
+  _ = study.run(site.parse(two_walls(4)))
+  var answers = OldModel.run_season.calls[..20].filter_map(call => call.result)
+  height = answers[19].heights[0]
+  answers[19].heights[0] += 1
+  for answer in answers { OldModel.run_season.answer_next(answer) }
+
+  expect run_on(two_walls(4)) == 1 and Stdout.out == "" and not Fs.files.has("maps.html")
+  expect Log.lines == [
+    "dunes: no ranking, because the models parted in season 2 (hot season of year 1), under the "
+      + "plan \"Near wall\": at [0, 0], the height in slabs is {height} in Stet and {height + 1} in "
+      + "Rust (in the weather with seed 30)",
+  ]
+}
+
+test "so does bad wind" {
+  storms = OldModel.storms(28, 0)
+  for _ in 0..3 { OldModel.storms.answer_next(storms) }
+  OldModel.storms.answer_next(List.filled(124, RawStorm { bearing: 45, speed: 9 }))
+  expect run_on(two_walls(4)) == 4 and Stdout.out == "" and not Fs.files.has("maps.html")
+  expect Log.lines == [
+    "dunes: no ranking, because in season 1 (harmattan of year 1), the Rust wind tables gave 124 "
+      + "storms, and a season has room for 123 (in the weather with seed 29)",
+  ]
 }

@@ -23,10 +23,12 @@ pub fn html(study: Study, ranking: Ranking) -> Html uses nothing {
     }
 
     name = study.site.plans[entry.plan].name
-    sections.push(before_and_after(study, marks, name + status, study.weather.fenced[entry.plan]))
+    sections.push(
+      before_and_after(study, marks, name + status, study.weathers[0].fenced[entry.plan])
+    )
   }
 
-  sections.push(before_and_after(study, marks, unfenced_name, study.weather.unfenced))
+  sections.push(before_and_after(study, marks, unfenced_name, study.weathers[0].unfenced))
 
   var conclusions = List<Html>()
   for sentence in report.conclusions(study, ranking) { conclusions.push("<p>{sentence}</p>") }

@@ -8,30 +8,31 @@ pub data Entry { plan: Size, sand_on_fields: Int, brush: Size, objections: List<
 pub data Ranking { entries: List<Entry>, unfenced_sand: Int, recommended: Size? }
 
 spec fn sand_under(study: Study, plan: Size) -> Int {
-  study.weather.fenced.get(plan).map(trial => slabs_on_fields(study.site, trial)) else 0
+  study.weathers[0].fenced.get(plan).map(trial => slabs_on_fields(study.site, trial)) else 0
 }
 
 spec fn may_build(study: Study, plan: Size) -> Bool {
-  plan < study.weather.fenced.size
-    and is_allowed(study.site, study.weather.fenced[plan], study.weather.unfenced)
+  plan < study.weathers[0].fenced.size
+    and is_allowed(study.site, study.weathers[0].fenced[plan], study.weathers[0].unfenced)
 }
 
 spec fn is_worth_building(study: Study, plan: Size) -> Bool {
   may_build(study, plan)
-    and sand_under(study, plan) < slabs_on_fields(study.site, study.weather.unfenced)
+    and sand_under(study, plan) < slabs_on_fields(study.site, study.weathers[0].unfenced)
 }
 
 spec fn is_true_to(study: Study, entry: Entry) -> Bool {
-  entry.plan < study.weather.fenced.size
+  entry.plan < study.weathers[0].fenced.size
     and entry.sand_on_fields == sand_under(study, entry.plan)
     and entry.objections.is_empty() == may_build(study, entry.plan)
-    and entry.brush == study.weather.fenced[entry.plan].land.fences.count(has_fence => has_fence)
+    and entry.brush
+      == study.weathers[0].fenced[entry.plan].land.fences.count(has_fence => has_fence)
     and every objection: Objection {
       entry.objections.has(objection) == is_founded(
         objection,
         study.site,
-        study.weather.fenced[entry.plan],
-        study.weather.unfenced,
+        study.weathers[0].fenced[entry.plan],
+        study.weathers[0].unfenced,
       )
     }
 }
@@ -48,7 +49,7 @@ spec fn goes_before(a: Entry, b: Entry) -> Bool {
 pub fn rank(study: Study) -> Ranking uses nothing {
   claim result.entries.size == study.site.plans.size
   claim every entry in result.entries { is_true_to(study, entry) }
-  claim result.unfenced_sand == slabs_on_fields(study.site, study.weather.unfenced)
+  claim result.unfenced_sand == slabs_on_fields(study.site, study.weathers[0].unfenced)
 
   // Every plan is listed once, in that order, and only the first can be recommended.
   claim every plan in 0..study.site.plans.size {
@@ -63,7 +64,7 @@ pub fn rank(study: Study) -> Ranking uses nothing {
 
   // The recommended plan buries nothing, and no allowed plan leaves less sand on the fields.
   claim if result.recommended is some(best) {
-    is_worth_building(study, best) and every other in 0..study.weather.fenced.size {
+    is_worth_building(study, best) and every other in 0..study.weathers[0].fenced.size {
       if may_build(study, other) { sand_under(study, best) <= sand_under(study, other) }
     }
   }
@@ -77,20 +78,20 @@ pub fn rank(study: Study) -> Ranking uses nothing {
 
   // If any plan is worth building, one is recommended.
   claim if result.recommended is none {
-    every plan in 0..study.weather.fenced.size { not is_worth_building(study, plan) }
+    every plan in 0..study.weathers[0].fenced.size { not is_worth_building(study, plan) }
   }
 
   entries = List
-    .filled_by(study.weather.fenced.size, plan => judge(study, plan))
+    .filled_by(study.weathers[0].fenced.size, plan => judge(study, plan))
     .sorted_by(entry => (not entry.objections.is_empty(), entry.sand_on_fields, entry.brush))
-  unfenced_sand = verdict.sand_on_fields(study.site, study.weather.unfenced)
+  unfenced_sand = verdict.sand_on_fields(study.site, study.weathers[0].unfenced)
   Ranking { recommended: recommend(entries, unfenced_sand), entries, unfenced_sand }
 }
 
 fn judge(study: Study, plan: Size) -> Entry {
   claim result.plan == plan and is_true_to(study, result)
 
-  trial = study.weather.fenced[plan]
+  trial = study.weathers[0].fenced[plan]
   Entry {
     plan,
     sand_on_fields: verdict.sand_on_fields(study.site, trial),
@@ -98,8 +99,8 @@ fn judge(study: Study, plan: Size) -> Entry {
     objections: verdict.objections(
       study.site,
       trial,
-      study.weather.unfenced,
-      study.weather.worst[plan],
+      study.weathers[0].unfenced,
+      study.weathers[0].worst[plan],
     ),
   }
 }

@@ -41,10 +41,10 @@ pub fn ranking_rows(study: Study, ranking: Ranking) -> List<List<Text>> {
   for at, entry in ranking.entries {
     rank = if entry.objections.is_empty() { "{at + 1}" } else { "-" }
     name = study.site.plans[entry.plan].name
-    rows.push(ranking_row(study, ranking, name, rank, study.weather.fenced[entry.plan]))
+    rows.push(ranking_row(study, ranking, name, rank, study.weathers[0].fenced[entry.plan]))
   }
 
-  rows.push(ranking_row(study, ranking, unfenced_name, "", study.weather.unfenced))
+  rows.push(ranking_row(study, ranking, unfenced_name, "", study.weathers[0].unfenced))
   rows
 }
 
@@ -58,10 +58,10 @@ fn ranking_row(study: Study, ranking: Ranking, name: Str, rank: Str, trial: Tria
 pub fn budget_rows(study: Study, ranking: Ranking) -> List<List<Text>> {
   var rows: List<List<Text>> = [["Plan", "At first", "Blown in", "Blown out", "At the end"]]
   for entry in ranking.entries {
-    rows.push(budget_row(study.site.plans[entry.plan].name, study.weather.fenced[entry.plan]))
+    rows.push(budget_row(study.site.plans[entry.plan].name, study.weathers[0].fenced[entry.plan]))
   }
 
-  rows + [budget_row(unfenced_name, study.weather.unfenced)]
+  rows + [budget_row(unfenced_name, study.weathers[0].unfenced)]
 }
 
 fn budget_row(name: Str, trial: Trial) -> List<Text> {
@@ -94,7 +94,7 @@ fn recommendation(study: Study, ranking: Ranking) -> Text {
 
 fn describe(study: Study, entry: Entry, objection: Objection) -> Text {
   match objection {
-    :buries_place(place) if verdict.is_buried(place, study.weather.unfenced) =>
+    :buries_place(place) if verdict.is_buried(place, study.weathers[0].unfenced) =>
       "leaves {place.name} buried, as it would be with no fences"
     :buries_place(place) => "buries {place.name}"
     :buries_field(field, worst) =>

@@ -97,7 +97,7 @@ test "a field is buried if it's 5 cm deeper after any season, and its worst seas
 }
 
 fn parting_in_season_6(plan: Str?, difference: Difference) -> Text {
-  parting(Parted { plan, mismatch: Mismatch { season: 5, difference } })
+  parting(Parted { seed: 1, plan, mismatch: Mismatch { season: 5, difference } })
 }
 
 test "each number in a mismatch is given to the right model" {

@@ -9,6 +9,7 @@ const max_depth = 400  // In slabs. The grid is half a kilometer across at most,
 pub const unfenced_name = "No fences"
 
 pub type Positive = Int where it >= 1
+pub type WeatherCount = Int where 1 <= it <= 100
 type Depth = Int where 0 <= it <= max_depth
 
 type Name = Text
@@ -34,6 +35,7 @@ data SiteFile {
   rows: Side,
   terrain: Terrain,
   seed: u64,
+  weathers: WeatherCount = 1,
   seasons: Positive,
   brush: Size,
   fields: List<FieldEntry>,
@@ -60,6 +62,7 @@ pub data Plan { name: Text, land: Land }
 pub type Site {
   pub readonly unfenced: Land,
   pub readonly seed: u64,
+  pub readonly weathers: WeatherCount,
   pub readonly seasons: Positive,
   pub readonly brush: Size,
   pub readonly fields: List<Field>,
@@ -74,6 +77,13 @@ pub type Site {
   // A plan's land differs from the unfenced land only in its fences.
   claim not @unfenced.fences.has(true)
   claim every plan in @plans { is_same_ground(plan.land, @unfenced) }
+
+// The weathers count from 0, and their seeds go on from 0 after the largest.
+pub fn Site.seed_of(self, weather: Size) -> u64 {
+  claim result == (@seed + weather) % (u64.max_value() + 1)
+
+  @seed +% u64(weather)
+}
 
 spec fn is_on_map(cells: [Size], map: Grid) -> Bool {
   cells.size > 0 and every cell in cells { cell < map.size() }
@@ -117,6 +127,7 @@ spec fn is_site_of(site: Site, file: SiteFile) -> Bool {
   map = site.unfenced.grid
   (map.columns, map.rows) == (file.columns, file.rows)
     and (site.seed, site.seasons, site.brush) == (file.seed, file.seasons, file.brush)
+    and site.weathers == file.weathers
     and is_terrain_of(site.unfenced.first_heights, file.terrain, map)
     and site.fields.size == file.fields.size
     and site.places.size == file.places.size
@@ -186,6 +197,7 @@ fn read_site(file: SiteFile) -> Site {
   Site {
     unfenced,
     seed: file.seed,
+    weathers: file.weathers,
     seasons: file.seasons,
     brush: file.brush,
     fields,

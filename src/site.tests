@@ -51,6 +51,25 @@ test "a mistake is explained" {
   expect complaint("Well", each(" ", `a\nb`, `\u001b[2J`)).contains("one line of text")
 }
 
+fn with_weathers(value: Str) -> Text { `"weathers": ` + value + `, "seed"` }
+
+test "there's one weather, unless the file gives 1 to 100" {
+  expect parse(small).weathers == 1
+  count = each(1, 2, 100)
+  expect parse(small.replace(`"seed"`, with_weathers("{count}"))).weathers == count
+}
+
+test "any other value for weathers is refused by name" {
+  value = each("0", "101", "-1", "2.5", `"2"`, "null", "true", "[2]", "18446744073709551618")
+  expect complaint(`"seed"`, with_weathers(value)).contains("weathers")
+}
+
+test "the weathers' seeds go on from 0 after the largest" {
+  site = parse(small.replace(`"seed": 7`, `"seed": 18446744073709551614`))
+  expect List.filled_by(4, at => site.seed_of(at))
+    == [18446744073709551614, 18446744073709551615, 0, 1]
+}
+
 test "a name that's refused for a mark that can't be seen is told why" {
   // Text that's pasted from an Arabic document often has a right-to-left mark.
   expect complaint("Well", `بئر\u200f 2`).contains("direction marks")

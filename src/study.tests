@@ -3,10 +3,10 @@ import ./old_model { SeasonEnd }
 import ./sand { Sand }
 import ./trial { Mismatch }
 
-fn two_plans(seasons: Int = 3) -> Site {
+fn two_plans(seasons: Int = 3, seed: u64 = 1, weathers: Int = 1) -> Site {
   site.parse("""
-    \{"columns": 8, "rows": 8, "terrain": \{"invented": 1}, "seed": 1, "seasons": {seasons},
-    "brush": 8,
+    \{"columns": 8, "rows": 8, "terrain": \{"invented": 1}, "seed": {seed}, "seasons": {seasons},
+    "weathers": {weathers}, "brush": 8,
     "fields": [\{"name": "Millet", "from": [0, 6], "to": [1, 7]},
       \{"name": "By the wall", "from": [3, 0], "to": [4, 7]}], "places": [],
     "plans": [
@@ -22,14 +22,15 @@ fn state(trial: Trial) -> (Land, u64, Size, Sand, List<Size>) {
 
 test "a plan with no fences has exactly the luck of the unfenced land" {
   study = run(two_plans())
-  expect state(study.weather.fenced[0]) == state(study.weather.unfenced)
-  expect study.weather.fenced[1].sand != study.weather.unfenced.sand
+  expect state(study.weathers[0].fenced[0]) == state(study.weathers[0].unfenced)
+  expect study.weathers[0].fenced[1].sand != study.weathers[0].unfenced.sand
 
   again = run(two_plans())
-  expect again.site == study.site and state(again.weather.unfenced) == state(study.weather.unfenced)
-  expect again.weather.worst == study.weather.worst
-  expect again.weather.fenced.map(trial => state(trial))
-    == study.weather.fenced.map(trial => state(trial))
+  expect again.site == study.site
+    and state(again.weathers[0].unfenced) == state(study.weathers[0].unfenced)
+  expect again.weathers[0].worst == study.weathers[0].worst
+  expect again.weathers[0].fenced.map(trial => state(trial))
+    == study.weathers[0].fenced.map(trial => state(trial))
 }
 
 test "of seasons that tie for a field's worst excess, the earliest is kept" {
@@ -43,8 +44,8 @@ test "of seasons that tie for a field's worst excess, the earliest is kept" {
   calm = first.map(end => SeasonEnd { ..end, blown_in: 0, blown_out: 0 })
   for answer in first + calm + calm { OldModel.run_season.answer_next(answer) }
 
-  expect one_season.weather.worst[1][1].season == 1
-    and run(two_plans()).weather.worst == one_season.weather.worst
+  expect one_season.weathers[0].worst[1][1].season == 1
+    and run(two_plans()).weathers[0].worst == one_season.weathers[0].worst
 }
 
 test "the Rust tables give every plan the same storms in a season" {
@@ -69,6 +70,38 @@ test "a mismatch stops everything, and names its plan and season" {
   plans: List<Text?> = [none, "Nothing", "Wall"]
   plan = plans[wrong % 3]
   mismatch = Mismatch { season: wrong / 3, difference: :cell_count(64, 0) }
-  expect run(two_plans()) fails Parted { plan, mismatch }
+  expect run(two_plans()) fails Parted { seed: 1, plan, mismatch }
   expect OldModel.run_season.calls.size == 9 + wrong + 1
+}
+
+type Few = Int where 1 <= it <= 4
+
+test "each weather gives exactly the sand that its seed gives alone" (
+  drawn: u64,
+  weathers: Few,
+  seasons: Few,
+) {
+  seed = each(drawn, u64.max_value() - 1)
+  together = run(two_plans(seasons, seed, weathers)).weathers
+  expect together.size == weathers
+  for at, weather in together {
+    alone = run(two_plans(seasons, seed +% u64(at))).weathers[0]
+    expect state(weather.unfenced) == state(alone.unfenced) and weather.worst == alone.worst
+    expect weather.fenced.map(trial => state(trial)) == alone.fenced.map(trial => state(trial))
+  }
+}
+
+test "the models are compared by season, then by weather and then by plan, until they part" {
+  village = two_plans(seasons: 2, seed: 7, weathers: 3)
+  _ = run(village)
+  answers = OldModel.run_season.calls.filter_map(call => call.result)
+  wrong = each(0..18)
+  for answer in answers[..wrong] { OldModel.run_season.answer_next(answer) }
+  OldModel.run_season.answer_next(SeasonEnd { ..answers[wrong], heights: [] })
+
+  plans: List<Text?> = [none, "Nothing", "Wall"]
+  (seed, plan) = (u64(7 + wrong / 3 % 3), plans[wrong % 3])
+  mismatch = Mismatch { season: wrong / 9, difference: :cell_count(64, 0) }
+  expect run(village) fails Parted { seed, plan, mismatch }
+  expect OldModel.run_season.calls.size == 18 + wrong + 1
 }

@@ -48,7 +48,7 @@ spec fn has_turn(weather: Weather, site: Site, trial: Trial, name: Str?, runs_do
 }
 
 // `plan` is the name of the plan that was being tried, or none for the land with no fences.
-pub data Parted { plan: Text?, mismatch: Mismatch }
+pub data Parted { seed: u64, plan: Text?, mismatch: Mismatch }
 
 pub fn Weather.start(site: Site, seed: u64) -> Weather {
   claim result.is_run_of(site, seed, 0)
@@ -76,9 +76,9 @@ pub fn Weather.next_season(self, site: Site) -> Weather {
 
   // The mismatch that's reported is that run's.
   claim if fails Parted(parted) {
-    any advance(trial, plan) failed Parted(found) {
-      parted == found and parted.plan == plan and parted.mismatch.season == trial.seasons_run
-    }
+    parted.seed == @seed()
+      and parted.mismatch.season == @unfenced.seasons_run
+      and any advance(_, plan) failed Parted(found) { parted == found and parted.plan == plan }
   }
 
   unfenced = advance(@unfenced, none)
@@ -120,11 +120,12 @@ fn advance(trial: Trial, plan: Str?) -> Trial {
 
   claim if fails Parted(parted) {
     parted.plan == plan
+      and parted.seed == trial.seed
       and parted.mismatch.season == trial.seasons_run
       and any Trial.next_season(tried) failed Mismatch(found) {
         tried == trial and found == parted.mismatch
       }
   }
 
-  trial.next_season() catch Mismatch(mismatch) { fail Parted { plan, mismatch } }
+  trial.next_season() catch Mismatch(mismatch) { fail Parted { seed: trial.seed, plan, mismatch } }
 }

@@ -26,7 +26,7 @@ pub fn season_title(season: Size) -> Text {
 }
 
 pub type Fault = too_many_storms(Size) | impossible_storm(RawStorm)
-pub data BadWind { season: Size, fault: Fault }
+pub data BadWind { seed: u64, season: Size, fault: Fault }
 
 pub fn BadWind.message(self) -> Text {
   what = match @fault {
@@ -44,7 +44,7 @@ pub fn storms_of(seed: u64, season: Size) -> List<Storm> {
     last OldModel.storms(seed: seed, season: season) returned raw and is_faithful(result, raw)
   }
 
-  check_storms(OldModel.storms(seed, season)) catch fault { fail BadWind { season, fault } }
+  check_storms(OldModel.storms(seed, season)) catch fault { fail BadWind { seed, season, fault } }
 }
 
 spec fn is_faithful(storms: [Storm], raw: [RawStorm]) -> Bool {

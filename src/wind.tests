@@ -13,12 +13,12 @@ test "an impossible storm is refused" {
   (bearing, speed) = each((360, 9), (-45, 9), (44, 9), (45, -1), (45, 61))
   bad = RawStorm { bearing, speed }
   OldModel.storms.answer_next([RawStorm { bearing: 0, speed: 9 }, bad])
-  expect storms_of(1, 5) fails BadWind { season: 5, fault: :impossible_storm(bad) }
+  expect storms_of(1, 5) fails BadWind { seed: 1, season: 5, fault: :impossible_storm(bad) }
 }
 
 test "more storms than days are refused" {
   OldModel.storms.answer_next(List.filled(124, RawStorm { bearing: 0, speed: 9 }))
-  expect storms_of(1, 0) fails BadWind { season: 0, fault: :too_many_storms(124) }
+  expect storms_of(1, 0) fails BadWind { seed: 1, season: 0, fault: :too_many_storms(124) }
 }
 
 test "sand goes the opposite way to where the wind is from" {
