@@ -303,3 +303,10 @@ test "so does bad wind" {
       + "storms, and a season has room for 123 (in the weather with seed 29)",
   ]
 }
+
+test "a plan that spares the well in the first weather is ruled out by the others" {
+  expect run_on(two_walls(4)) == 0 and Stdout.out.contains("""
+    Recommended: Far wall.
+    Ruled out: Near wall leaves the well buried in 3 of 4 weathers, first with seed 29. With no fences it's buried in 1 of those.
+    """)
+}

@@ -1,10 +1,10 @@
 // Draws a trial as it stands, as an SVG map with north at the top, and a key to its marks.
 import markup
+import ./burial
 import ./grid { Grid }
 import ./marks { Area, Mark, area_of }
 import ./site { Site }
 import ./trial { Trial }
-import ./verdict
 
 const longer_side = 512  // In pixels, at most.
 const margin = 26
@@ -61,7 +61,7 @@ pub fn draw(site: Site, site_marks: [Mark], trial: Trial, title: Str) -> Html {
   }
 
   for place in site.places {
-    color = if verdict.is_buried(place, trial) { buried_place_color } else { place_color }
+    color = if burial.is_buried(place, trial) { buried_place_color } else { place_color }
     features.push(Feature { name: place.name, cells: place.cells, color })
   }
 

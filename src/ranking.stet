@@ -11,10 +11,7 @@ spec fn sand_under(study: Study, plan: Size) -> Int {
   study.weathers[0].fenced.get(plan).map(trial => slabs_on_fields(study.site, trial)) else 0
 }
 
-spec fn may_build(study: Study, plan: Size) -> Bool {
-  plan < study.weathers[0].fenced.size
-    and is_allowed(study.site, study.weathers[0].fenced[plan], study.weathers[0].unfenced)
-}
+spec fn may_build(study: Study, plan: Size) -> Bool { is_allowed(study.site, study.weathers, plan) }
 
 spec fn is_worth_building(study: Study, plan: Size) -> Bool {
   may_build(study, plan)
@@ -28,12 +25,8 @@ spec fn is_true_to(study: Study, entry: Entry) -> Bool {
     and entry.brush
       == study.weathers[0].fenced[entry.plan].land.fences.count(has_fence => has_fence)
     and every objection: Objection {
-      entry.objections.has(objection) == is_founded(
-        objection,
-        study.site,
-        study.weathers[0].fenced[entry.plan],
-        study.weathers[0].unfenced,
-      )
+      entry.objections.has(objection)
+        == is_founded(objection, study.site, study.weathers, entry.plan)
     }
 }
 
@@ -96,12 +89,7 @@ fn judge(study: Study, plan: Size) -> Entry {
     plan,
     sand_on_fields: verdict.sand_on_fields(study.site, trial),
     brush: trial.land.brush(),
-    objections: verdict.objections(
-      study.site,
-      trial,
-      study.weathers[0].unfenced,
-      study.weathers[0].worst[plan],
-    ),
+    objections: verdict.objections(study.site, study.weathers, plan),
   }
 }
 

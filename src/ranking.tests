@@ -30,7 +30,7 @@ test "the plan that keeps the most sand off is first, and is recommended" {
 test "the best plan comes last if it buries a well" {
   ranking = ranked(["", hook, half_hook], places: `{"name": "Well", "from": [1, 0]}`)
   expect ranking.order() == [2, 0, 1] and ranking.recommended == 2
-  expect ranking.entries[2].objections is [:buries_place(_), :fences_place(_)]
+  expect ranking.entries[2].objections is [:buries_place(_, _), :fences_place(_)]
 }
 
 test "so does one that there isn't brush for" {

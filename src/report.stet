@@ -1,8 +1,9 @@
 // Puts a ranking, or the reason that there's none, into words. A slab is a cubic meter.
 import unicode
+import ./burial { FieldBurials, PlaceBurials }
 import ./excess
 import ./ranking { Entry, Ranking }
-import ./site { unfenced_name }
+import ./site { Field, Place, Site, unfenced_name }
 import ./study { Study }
 import ./trial { Trial }
 import ./verdict { Objection }
@@ -94,15 +95,32 @@ fn recommendation(study: Study, ranking: Ranking) -> Text {
 
 fn describe(study: Study, entry: Entry, objection: Objection) -> Text {
   match objection {
-    :buries_place(place) if verdict.is_buried(place, study.weathers[0].unfenced) =>
-      "leaves {place.name} buried, as it would be with no fences"
-    :buries_place(place) => "buries {place.name}"
-    :buries_field(field, worst) =>
-      "buries {field.name}, with {worst.slabs} m³ more than no fences after season {worst.season}"
+    :buries_place(place, burials) => buried_place(study.site, place, burials)
+    :buries_field(field, burials) => buried_field(study.site, field, burials)
     :fences_place(place) => "runs a fence over {place.name}"
     :needs_more_brush =>
       "needs {entry.brush} cells of brush, and there's enough for {study.site.brush}"
   }
+}
+
+fn buried_place(site: Site, place: Place, burials: PlaceBurials) -> Text {
+  if site.weathers == 1 {
+    if burials.unfenced_too == 0 { return "buries {place.name}" }
+    return "leaves {place.name} buried, as it would be with no fences"
+  }
+
+  buried = "leaves {place.name} buried in {burials.count} of {site.weathers} weathers, "
+    + "first with seed {site.seed_of(burials.first_weather)}"
+  if burials.unfenced_too == 0 { return buried }
+  "{buried}. With no fences it's buried in {burials.unfenced_too} of those"
+}
+
+fn buried_field(site: Site, field: Field, burials: FieldBurials) -> Text {
+  worst = "with {burials.worst.slabs} m³ more than no fences after season {burials.worst.season}"
+  if site.weathers == 1 { return "buries {field.name}, {worst}" }
+
+  "buries {field.name} in {burials.count} of {site.weathers} weathers, "
+    + "at worst {worst} with seed {site.seed_of(burials.worst_weather)}"
 }
 
 pub fn parting(parted: Parted) -> Text {

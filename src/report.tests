@@ -1,7 +1,6 @@
 import ./grid { Point }
 import ./land { Land }
 import ./old_model { OldModel }
-import ./site
 import ./trial { Crossings, Difference, Mismatch }
 
 // The land is bare, so its sand blows in from the north and east. There's brush for one side.
@@ -93,6 +92,109 @@ test "a field is buried if it's 5 cm deeper after any season, and its worst seas
 
     expect expected.is_empty() or sentences[0] != "Recommended: {plan.name}."
     expect sentences.filter(line => line.starts_with("Ruled out: {plan.name} ")) == expected
+  }
+}
+
+type Several = Int where 2 <= it <= 5
+type Depth = Int where 1 <= it <= 6
+
+// A site that's small enough to run again for each seed.
+data Sketch {
+  terrain: u64,
+  seed: u64,
+  weathers: Several,
+  seasons: Several,
+  a: Column,
+  buried_at: Depth,
+}
+
+fn Sketch.site(self, seed: u64, weathers: Int) -> Site {
+  site.parse("""
+    \{"columns": 10, "rows": 8, "terrain": \{"invented": {@terrain}}, "seed": {seed},
+    "weathers": {weathers}, "seasons": {@seasons}, "brush": 8,
+    "fields": [\{"name": "West", "from": [0, 3], "to": [3, 7]},
+      \{"name": "East", "from": [6, 4], "to": [8, 5]}],
+    "places": [\{"name": "the well", "from": [4, 2], "buried_at": {@buried_at}}],
+    "plans": [\{"name": "A", "fences": [\{"from": [{@a}, 3], "to": [{@a}, 7]}]},
+      \{"name": "B", "fences": [\{"from": [{@a}, 1], "to": [9, 1]}]}]}
+    """)
+}
+
+// What a manager notes down from one seed. `extra` is each field's excess after each season.
+data Tally { seed: u64, buries_well: Bool, extra: List<List<Int>> }
+
+// Tallies the seeds by hand, with a run for each.
+fn Sketch.tallies(self, ground: Land) -> List<Tally> {
+  village = @site(@seed, 1)
+  List.filled_by(@weathers, at => {
+    seed = @seed +% u64(at)
+    var alone = Trial.start(ground, seed)
+    for _ in 0..@seasons { alone = alone.next_season() }
+
+    extra = village.fields.map(field => {
+      fenced = slabs_by_season(ground, field.cells, seed, @seasons)
+      unfenced = slabs_by_season(village.unfenced, field.cells, seed, @seasons)
+      List.filled_by(@seasons, season => fenced[season] - unfenced[season])
+    })
+
+    Tally { seed, buries_well: alone.peaks[24] >= ground.first_heights[24] + @buried_at, extra }
+  })
+}
+
+fn Tally.buries_field(self, village: Site, field: Size) -> Bool {
+  @extra[field].any(slabs => slabs * 25 >= 5 * village.fields[field].cells.size)
+}
+
+fn reasons_by_hand(village: Site, tallies: [Tally], unfenced: [Tally]) -> List<Text> {
+  var reasons = List<Text>()
+  seeds = tallies.filter(tally => tally.buries_well).map(tally => tally.seed)
+  if seeds.first() is some(first) {
+    anyway = unfenced.count(tally => tally.buries_well and seeds.has(tally.seed))
+    reasons.push(
+      "leaves the well buried in {seeds.size} of {tallies.size} weathers, first with seed {first}."
+        + if anyway > 0 { " With no fences it's buried in {anyway} of those." } else { "" }
+    )
+  }
+
+  for at, field in village.fields {
+    var most = 0, worst = ""
+    for tally in tallies {
+      for season, slabs in tally.extra[at] {
+        if slabs <= most { continue }
+        most = slabs
+        worst = "{slabs} m³ more than no fences after season {season + 1} with seed {tally.seed}"
+      }
+    }
+
+    count = tallies.count(tally => tally.buries_field(village, at))
+    if count > 0 {
+      reasons.push(
+        "buries {field.name} in {count} of {tallies.size} weathers, at worst with {worst}."
+      )
+    }
+  }
+
+  reasons
+}
+
+test "a plan is ruled out by any weather, for the reasons that a tally by hand gives" (
+  sketch: Sketch,
+) {
+  village = sketch.site(sketch.seed, sketch.weathers)
+  results = study.run(village)
+  sentences = conclusions(results, ranking.rank(results))
+  unfenced = sketch.tallies(village.unfenced)
+  for plan in village.plans {
+    var expected = reasons_by_hand(village, sketch.tallies(plan.land), unfenced)
+    brush = plan.land.brush()
+    if brush > 8 {
+      expected.push("needs {brush} cells of brush, and there's enough for 8.")
+    }
+
+    expect expected.is_empty() or sentences[0] != "Recommended: {plan.name}."
+    start = "Ruled out: {plan.name} "
+    expect sentences.filter(line => line.starts_with(start))
+      == expected.map(reason => start + reason)
   }
 }
 

@@ -1,15 +1,15 @@
 // Judges one plan: how much sand it leaves on the fields, and whether anything rules it out.
-import ./excess { Excess, are_worst, extra_after, is_worst, sand_on, slabs_on }
+import ./burial { FieldBurials, PlaceBurials, has_worst, spares_field_in, spares_place_in }
+import ./excess { sand_on, slabs_on }
+import ./land { Land }
 import ./site { Field, Place, Site }
 import ./trial { Trial }
-
-// A plan buries a field if it adds a slab for every five cells, which is 5 cm on average.
-const cells_per_burying_slab = 5
+import ./weather { Weather }
 
 // A plan's objections are given in this order, and within each kind in the site file's.
 pub type Objection =
-  | buries_place(Place)
-  | buries_field(Field, Excess)
+  | buries_place(Place, PlaceBurials)
+  | buries_field(Field, FieldBurials)
   | fences_place(Place)
   | needs_more_brush
 
@@ -18,38 +18,30 @@ pub spec fn slabs_on_fields(site: Site, trial: Trial) -> Int {
   site.fields.sum(field => slabs_on(field, trial.sand.heights))
 }
 
-spec fn spares_place(place: Place, trial: Trial) -> Bool {
-  every cell in place.cells {
-    trial.peaks.get(cell) is some(peak)
-      and trial.land.first_heights.get(cell) is some(first)
-      and peak < first + place.buried_at
-  }
+spec fn keeps_clear_of(place: Place, land: Land) -> Bool {
+  every cell in place.cells { land.fences.get(cell) == false }
 }
 
-spec fn keeps_clear_of(place: Place, trial: Trial) -> Bool {
-  every cell in place.cells { trial.land.fences.get(cell) == false }
+spec fn buries_nothing(site: Site, weather: Weather, plan: Size) -> Bool {
+  (every place in site.places { spares_place_in(weather, plan, place) })
+    and (every field in site.fields { spares_field_in(weather, plan, field) })
 }
 
-spec fn spares_field(field: Field, trial: Trial, unfenced: Trial) -> Bool {
-  every season in 0..=trial.seasons_run {
-    25 * extra_after(season, field, trial.history, unfenced.history) < 5 * field.cells.size
-  }
+pub spec fn is_allowed(site: Site, weathers: [Weather], plan: Size) -> Bool {
+  site.plans.get(plan)?.land is some(land)
+    and land.fences.count(has_fence => has_fence) <= site.brush
+    and (every place in site.places { keeps_clear_of(place, land) })
+    and (every weather in weathers { buries_nothing(site, weather, plan) })
 }
 
-pub spec fn is_allowed(site: Site, trial: Trial, unfenced: Trial) -> Bool {
-  trial.land.fences.count(has_fence => has_fence) <= site.brush
-    and (every place in site.places { spares_place(place, trial) and keeps_clear_of(place, trial) })
-    and (every field in site.fields { spares_field(field, trial, unfenced) })
-}
-
-pub spec fn is_founded(objection: Objection, site: Site, trial: Trial, unfenced: Trial) -> Bool {
-  match objection {
-    :buries_place(place) => site.places.has(place) and not spares_place(place, trial)
-    :buries_field(field, worst) => site.fields.has(field)
-      and not spares_field(field, trial, unfenced)
-      and is_worst(worst, field, trial.history, unfenced.history)
-    :fences_place(place) => site.places.has(place) and not keeps_clear_of(place, trial)
-    :needs_more_brush => trial.land.fences.count(has_fence => has_fence) > site.brush
+pub spec fn is_founded(objection: Objection, site: Site, weathers: [Weather], plan: Size) -> Bool {
+  site.plans.get(plan)?.land is some(land) and match objection {
+    :buries_place(place, burials) =>
+      site.places.has(place) and burials.are_true(place, weathers, plan)
+    :buries_field(field, burials) =>
+      site.fields.has(field) and burials.are_true(field, weathers, plan)
+    :fences_place(place) => site.places.has(place) and not keeps_clear_of(place, land)
+    :needs_more_brush => land.fences.count(has_fence => has_fence) > site.brush
   }
 }
 
@@ -61,76 +53,39 @@ pub fn sand_on_fields(site: Site, trial: Trial) -> Int {
   total
 }
 
-pub fn is_buried(place: Place, trial: Trial) -> Bool {
-  claim result == not spares_place(place, trial)
+fn is_fenced_over(place: Place, land: Land) -> Bool {
+  claim result == not keeps_clear_of(place, land)
 
-  place.cells.any(cell => trial.peaks[cell] - trial.land.first_heights[cell] >= place.buried_at)
+  place.cells.any(cell => land.fences[cell])
 }
 
-fn is_fenced_over(place: Place, trial: Trial) -> Bool {
-  claim result == not keeps_clear_of(place, trial)
-
-  place.cells.any(cell => trial.land.fences[cell])
-}
-
-fn is_sacrificed(field: Field, worst: Excess) -> Bool {
-  worst.slabs * cells_per_burying_slab >= field.cells.size
-}
-
-// `worst` has each field's worst excess under this plan.
-pub fn objections(site: Site, trial: Trial, unfenced: Trial, worst: [Excess]) -> List<Objection> {
-  proved require are_worst(worst, site.fields, trial.history, unfenced.history)
-  claim result.is_empty() == is_allowed(site, trial, unfenced)
+pub fn objections(site: Site, weathers: [Weather], plan: Size) -> List<Objection> {
+  proved require every weather in weathers { has_worst(weather, plan, site.fields) }
+  claim result.is_empty() == is_allowed(site, weathers, plan)
 
   // Every reason that's given is true, and no true one is left out.
   claim every objection: Objection {
-    result.has(objection) == is_founded(objection, site, trial, unfenced)
+    result.has(objection) == is_founded(objection, site, weathers, plan)
   }
 
+  land = site.plans[plan].land
   var found = List<Objection>()
-  for at, place in site.places {
-    invariant every done in site.places[..at] {
-      spares_place(done, trial) or found.has(:buries_place(done))
+  for place in site.places {
+    if burial.of_place(place, weathers, plan) is some(burials) {
+      found.push(:buries_place(place, burials))
     }
-
-    invariant every objection in found { is_founded(objection, site, trial, unfenced) }
-
-    if is_buried(place, trial) { found.push(:buries_place(place)) }
   }
 
   for at, field in site.fields {
-    invariant every done in site.places {
-      spares_place(done, trial) or found.has(:buries_place(done))
+    if burial.of_field(site.fields, at, weathers, plan) is some(burials) {
+      found.push(:buries_field(field, burials))
     }
-
-    invariant every done in 0..at {
-      spares_field(site.fields[done], trial, unfenced)
-        or found.has(:buries_field(site.fields[done], worst[done]))
-    }
-
-    invariant every objection in found { is_founded(objection, site, trial, unfenced) }
-
-    if is_sacrificed(field, worst[at]) { found.push(:buries_field(field, worst[at])) }
   }
 
-  for at, place in site.places {
-    invariant every done in site.places {
-      spares_place(done, trial) or found.has(:buries_place(done))
-    }
-
-    invariant every done, field in site.fields {
-      spares_field(field, trial, unfenced) or found.has(:buries_field(field, worst[done]))
-    }
-
-    invariant every done in site.places[..at] {
-      keeps_clear_of(done, trial) or found.has(:fences_place(done))
-    }
-
-    invariant every objection in found { is_founded(objection, site, trial, unfenced) }
-
-    if is_fenced_over(place, trial) { found.push(:fences_place(place)) }
+  for place in site.places {
+    if is_fenced_over(place, land) { found.push(:fences_place(place)) }
   }
 
-  if trial.land.brush() > site.brush { found.push(:needs_more_brush) }
+  if land.brush() > site.brush { found.push(:needs_more_brush) }
   found
 }

@@ -1,5 +1,6 @@
+import ./burial { is_buried }
+import ./excess { Excess }
 import ./grid { Grid }
-import ./land { Land }
 import ./old_model { OldModel, RawStorm, SeasonEnd }
 
 // One row of land, whose first `brush` cells are fenced.
@@ -17,37 +18,48 @@ fn lying(heights: [Size], brush: Size = 0) -> Trial { Trial.start(strip(heights,
 const near = Field { name: "Near", cells: [0, 1, 2, 3, 4] }
 const far = Field { name: "Far", cells: [5, 6, 7, 8, 9, 10] }
 
-fn strip_site(heights: [Size], fields: Str, places: Str = "") -> Site {
+fn strip_site(heights: [Size], fields: Str, places: Str = "", brush: Size = 0) -> Site {
+  fence = if brush == 0 { "" } else { "\{\"from\": [0, 0], \"to\": [{brush - 1}, 0]}" }
   site.parse("""
     \{"columns": {heights.size}, "rows": 1, "terrain": \{"surveyed": [{heights}]}, "seed": 1,
     "seasons": 1, "brush": 2, "fields": [{fields}], "places": [{places}],
-    "plans": [\{"name": "Nothing", "fences": []}]}
+    "plans": [\{"name": "Hedge", "fences": [{fence}]}]}
     """)
 }
 
-fn two_fields() -> Site {
+fn two_fields(brush: Size = 0) -> Site {
   strip_site(
     List.filled(12, Size(1)),
     `{"name": "Near", "from": [0, 0], "to": [4, 0]}, {"name": "Far", "from": [5, 0], "to": [10, 0]}`,
+    brush: brush,
   )
+}
+
+// A weather in which the site's one plan has this trial.
+fn weather_of(village: Site, trial: Trial, unfenced: Trial) -> Weather {
+  worst = village.fields.map(field => at_start(sand_on(field, trial) - sand_on(field, unfenced)))
+  Weather { unfenced, fenced: [trial], worst: [worst] }
 }
 
 // The objections to a plan that has these heights, where no fences has a slab on each cell.
 fn objections_to(heights: [Size], brush: Size = 0) -> List<Objection> {
-  village = two_fields()
-  (trial, unfenced) = (lying(heights, brush), lying(village.unfenced.first_heights))
-  worst = village.fields.map(field => at_start(sand_on(field, trial) - sand_on(field, unfenced)))
-  objections(village, trial, unfenced, worst)
+  village = two_fields(brush)
+  weather = weather_of(village, lying(heights, brush), lying(village.unfenced.first_heights))
+  objections(village, [weather], 0)
 }
 
 fn at_start(slabs: Int) -> Excess { Excess { slabs, season: 0 } }
 
+fn once(slabs: Int) -> FieldBurials {
+  FieldBurials { count: 1, worst: at_start(slabs), worst_weather: 0 }
+}
+
 expect sand_on_fields(two_fields(), lying([1, 0, 0, 0, 2, 4, 0, 0, 0, 0, 8, 16])) == 15
 
 test "a field can't be given 5 cm more, however much another is spared" {
-  expect objections_to([2, 1, 1, 1, 1, 0, 0, 0, 0, 0, 0, 0]) == [:buries_field(near, at_start(1))]
+  expect objections_to([2, 1, 1, 1, 1, 0, 0, 0, 0, 0, 0, 0]) == [:buries_field(near, once(1))]
   expect objections_to([0, 0, 0, 0, 0, 2, 1, 1, 1, 1, 1, 0]) == []
-  expect objections_to([0, 0, 0, 0, 0, 3, 1, 1, 1, 1, 1, 0]) == [:buries_field(far, at_start(2))]
+  expect objections_to([0, 0, 0, 0, 0, 3, 1, 1, 1, 1, 1, 0]) == [:buries_field(far, once(2))]
 }
 
 test "a plan may use all of the brush, but no more" {
@@ -72,19 +84,21 @@ test "a place is buried by what any one of its cells gains, and not by what was 
     `{"name": "Well", "from": [2, 0], "to": [1, 0]}`,
   )
 
-  expect objections(with_well, trial, trial, [excess.at_first])
-    == [:buries_place(Place { ..well, cells: [1, 2] })]
+  burials = PlaceBurials { count: 1, unfenced_too: 1, first_weather: 0 }
+  expect objections(with_well, [weather_of(with_well, trial, trial)], 0)
+    == [:buries_place(Place { ..well, cells: [1, 2] }, burials)]
 }
 
 test "a fence on any cell of a place counts once, and one beside it doesn't" {
   heights = List.filled(6, Size(0))
+  brush = each(0..=6)
   village = strip_site(
     heights,
     `{"name": "Millet", "from": [0, 0], "to": [0, 0]}`,
     `{"name": "School", "from": [4, 0], "to": [2, 0]}, {"name": "Well", "from": [1, 0]}`,
+    brush,
   )
 
-  brush = each(0..=6)
   (school, well) = (village.places[0], village.places[1])
   expected: List<Objection> = match brush {
     0 | 1 => []
@@ -92,5 +106,15 @@ test "a fence on any cell of a place counts once, and one beside it doesn't" {
     else => [:fences_place(school), :fences_place(well), :needs_more_brush]
   }
 
-  expect objections(village, lying(heights, brush), lying(heights), [excess.at_first]) == expected
+  weather = weather_of(village, lying(heights, brush), lying(heights))
+  expect objections(village, [weather], 0) == expected
+}
+
+test "a field is compared with no fences in the same weather, and a tie goes to the earlier one" {
+  village = strip_site([0], `{"name": "Millet", "from": [0, 0], "to": [0, 0]}`)
+  depths: List<(Size, Size)> = [(9, 9), (2, 1), (3, 0), (0, 5), (8, 5)]
+  weathers =
+    depths.map(((fenced, unfenced)) => weather_of(village, lying([fenced]), lying([unfenced])))
+  burials = FieldBurials { count: 3, worst: at_start(3), worst_weather: 2 }
+  expect objections(village, weathers, 0) == [:buries_field(village.fields[0], burials)]
 }
