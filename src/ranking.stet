@@ -2,28 +2,33 @@
 import ./study { Study }
 import ./verdict { Objection, is_allowed, is_founded, slabs_on_fields }
 
-// `plan` is the plan's position in the site file.
+// `plan` is the plan's position in the site file. Sand is added up over the weathers. Every plan
+// has the same number of those, so the sums compare just as the exact averages do.
 pub data Entry { plan: Size, sand_on_fields: Int, brush: Size, objections: List<Objection> }
 
 pub data Ranking { entries: List<Entry>, unfenced_sand: Int, recommended: Size? }
 
 spec fn sand_under(study: Study, plan: Size) -> Int {
-  study.weathers[0].fenced.get(plan).map(trial => slabs_on_fields(study.site, trial)) else 0
+  study.weathers.sum(
+    weather => weather.fenced.get(plan).map(trial => slabs_on_fields(study.site, trial)) else 0
+  )
+}
+
+spec fn sand_with_no_fences(study: Study) -> Int {
+  study.weathers.sum(weather => slabs_on_fields(study.site, weather.unfenced))
 }
 
 spec fn may_build(study: Study, plan: Size) -> Bool { is_allowed(study.site, study.weathers, plan) }
 
 spec fn is_worth_building(study: Study, plan: Size) -> Bool {
-  may_build(study, plan)
-    and sand_under(study, plan) < slabs_on_fields(study.site, study.weathers[0].unfenced)
+  may_build(study, plan) and sand_under(study, plan) < sand_with_no_fences(study)
 }
 
 spec fn is_true_to(study: Study, entry: Entry) -> Bool {
-  entry.plan < study.weathers[0].fenced.size
+  entry.plan < study.site.plans.size
     and entry.sand_on_fields == sand_under(study, entry.plan)
     and entry.objections.is_empty() == may_build(study, entry.plan)
-    and entry.brush
-      == study.weathers[0].fenced[entry.plan].land.fences.count(has_fence => has_fence)
+    and entry.brush == study.site.plans[entry.plan].land.fences.count(has_fence => has_fence)
     and every objection: Objection {
       entry.objections.has(objection)
         == is_founded(objection, study.site, study.weathers, entry.plan)
@@ -42,7 +47,7 @@ spec fn goes_before(a: Entry, b: Entry) -> Bool {
 pub fn rank(study: Study) -> Ranking uses nothing {
   claim result.entries.size == study.site.plans.size
   claim every entry in result.entries { is_true_to(study, entry) }
-  claim result.unfenced_sand == slabs_on_fields(study.site, study.weathers[0].unfenced)
+  claim result.unfenced_sand == sand_with_no_fences(study)
 
   // Every plan is listed once, in that order, and only the first can be recommended.
   claim every plan in 0..study.site.plans.size {
@@ -55,9 +60,10 @@ pub fn rank(study: Study) -> Ranking uses nothing {
 
   claim if result.recommended is some(best) { result.entries.first()?.plan == best }
 
-  // The recommended plan buries nothing, and no allowed plan leaves less sand on the fields.
+  // The recommended plan buries nothing in any weather, and no allowed plan leaves less sand on
+  // the fields.
   claim if result.recommended is some(best) {
-    is_worth_building(study, best) and every other in 0..study.weathers[0].fenced.size {
+    is_worth_building(study, best) and every other in 0..study.site.plans.size {
       if may_build(study, other) { sand_under(study, best) <= sand_under(study, other) }
     }
   }
@@ -71,26 +77,31 @@ pub fn rank(study: Study) -> Ranking uses nothing {
 
   // If any plan is worth building, one is recommended.
   claim if result.recommended is none {
-    every plan in 0..study.weathers[0].fenced.size { not is_worth_building(study, plan) }
+    every plan in 0..study.site.plans.size { not is_worth_building(study, plan) }
   }
 
   entries = List
-    .filled_by(study.weathers[0].fenced.size, plan => judge(study, plan))
+    .filled_by(study.site.plans.size, plan => judge(study, plan))
     .sorted_by(entry => (not entry.objections.is_empty(), entry.sand_on_fields, entry.brush))
-  unfenced_sand = verdict.sand_on_fields(study.site, study.weathers[0].unfenced)
+  unfenced_sand = total_sand(study, none)
   Ranking { recommended: recommend(entries, unfenced_sand), entries, unfenced_sand }
 }
 
 fn judge(study: Study, plan: Size) -> Entry {
   claim result.plan == plan and is_true_to(study, result)
 
-  trial = study.weathers[0].fenced[plan]
   Entry {
     plan,
-    sand_on_fields: verdict.sand_on_fields(study.site, trial),
-    brush: trial.land.brush(),
+    sand_on_fields: total_sand(study, plan),
+    brush: study.site.plans[plan].land.brush(),
     objections: verdict.objections(study.site, study.weathers, plan),
   }
+}
+
+pub fn total_sand(study: Study, plan: Size?) -> Int {
+  claim result == if plan is some(at) { sand_under(study, at) } else { sand_with_no_fences(study) }
+
+  study.weathers.sum(weather => verdict.sand_on_fields(study.site, weather.trial(plan)))
 }
 
 fn recommend(ranked: [Entry], unfenced_sand: Int) -> Size? {

@@ -62,3 +62,40 @@ test "a fence on a ridge that slumps doesn't win by sheltering a field from far 
   expect ranking.entries.map(entry => entry.sand_on_fields) == [72, 75]
   expect ranking.recommended == 1
 }
+
+// Fences of a cell or two, which help in some weathers and hinder in others.
+fn stubs(seed: u64, weathers: Int) -> Ranking {
+  rank(study.run(site.parse("""
+    \{"columns": 10, "rows": 8, "terrain": \{"invented": 87}, "seed": {seed}, "weathers": {weathers},
+    "seasons": 1, "brush": 20, "places": [],
+    "fields": [\{"name": "Millet", "from": [1, 3], "to": [3, 5]}],
+    "plans": [\{"name": "Two cells", "fences": [\{"from": [0, 0], "to": [1, 0]}]},
+      \{"name": "One cell", "fences": [\{"from": [1, 1], "to": [1, 1]}]},
+      \{"name": "South", "fences": [\{"from": [4, 6], "to": [4, 6]}]}]}
+    """)))
+}
+
+type Several = Int where 2 <= it <= 6
+
+test "plans are ranked by all of their seeds' sand, and have to beat no fences over all" (
+  seed: u64,
+  weathers: Several,
+) {
+  var sand = [0, 0, 0], is_ruled_out = [false, false, false], unfenced = 0
+  for at in 0..weathers {
+    alone = stubs(seed +% u64(at), 1)
+    unfenced += alone.unfenced_sand
+    for entry in alone.entries {
+      sand[entry.plan] += entry.sand_on_fields
+      if not entry.objections.is_empty() { is_ruled_out[entry.plan] = true }
+    }
+  }
+
+  plans: List<Size> = [0, 1, 2]
+  order = plans.sorted_by(plan => (is_ruled_out[plan], sand[plan], [2, 1, 1][plan], plan))
+  best = order[0]
+  together = stubs(seed, weathers)
+  expect together.order() == order
+  expect together.recommended
+    == if sand[best] < unfenced and not is_ruled_out[best] { best } else { none }
+}

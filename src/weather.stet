@@ -12,6 +12,11 @@ pub data Weather {
 
 pub fn Weather.seed(self) -> u64 { @unfenced.seed }
 
+// `plan` is a plan's position in the site file, or none for the land with no fences.
+pub fn Weather.trial(self, plan: Size?) -> read Trial {
+  if plan is some(at) { @fenced[at] } else { @unfenced }
+}
+
 // Every plan was tried on its own land, with the same seed, for the same time. No season's excess
 // on a field is missed, and none is made up.
 pub spec fn Weather.is_run_of(self, site: Site, seed: u64, seasons: Int) -> Bool {
