@@ -1,6 +1,6 @@
 // When a plan buries a marked place or a field, and in which of the weathers.
 import ./excess { Excess, are_worst, extra_after, is_worst }
-import ./site { Field, Place }
+import ./site { Field, Place, Site }
 import ./trial { Trial }
 import ./weather { Weather }
 
@@ -34,6 +34,11 @@ pub spec fn spares_place_in(weather: Weather, plan: Size, place: Place) -> Bool 
 
 pub spec fn spares_field_in(weather: Weather, plan: Size, field: Field) -> Bool {
   weather.fenced.get(plan) is some(trial) and spares_field(field, trial, weather.unfenced)
+}
+
+pub spec fn buries_nothing(site: Site, weather: Weather, plan: Size) -> Bool {
+  (every place in site.places { spares_place_in(weather, plan, place) })
+    and (every field in site.fields { spares_field_in(weather, plan, field) })
 }
 
 pub spec fn PlaceBurials.are_true(self, place: Place, weathers: [Weather], plan: Size) -> Bool {
@@ -81,6 +86,21 @@ pub fn is_buried(place: Place, trial: Trial) -> Bool {
 
 fn is_sacrificed(field: Field, worst: Excess) -> Bool {
   worst.slabs * cells_per_burying_slab >= field.cells.size
+}
+
+// Fields are compared with no fences, so the land with no fences can only bury a place.
+pub fn is_any_buried(site: Site, weather: Weather, plan: Size?) -> Bool {
+  proved require if plan is some(at) { has_worst(weather, at, site.fields) }
+  claim if plan is some(at) { result == not buries_nothing(site, weather, at) }
+
+  if site.places.any(place => is_buried(place, weather.trial(plan))) { return true }
+
+  fenced = plan else return false
+  for at, field in site.fields {
+    if is_sacrificed(field, weather.worst[fenced][at]) { return true }
+  }
+
+  false
 }
 
 // Returns none if the plan spares the place in every weather.

@@ -12,6 +12,11 @@ const neighbors_11: [u8] = embed "../test/expected/neighbors_11.txt"
 const fence_on_well: [u8] = embed "../test/expected/fence_on_well.txt"
 const every_reason: [u8] = embed "../test/expected/every_reason.txt"
 const two_walls_1: [u8] = embed "../test/expected/two_walls_1.txt"
+const two_walls_4: [u8] = embed "../test/expected/two_walls_4.txt"
+const neighbors_in_6_weathers: [u8] = embed "../test/expected/neighbors_in_6_weathers.txt"
+const every_reason_in_6_weathers: [u8] = embed "../test/expected/every_reason_in_6_weathers.txt"
+const close_averages: [u8] = embed "../test/expected/close_averages.txt"
+const largest_seeds: [u8] = embed "../test/expected/largest_seeds.txt"
 
 with Env = FakeEnv.new(),
   Fs, Disk, FileInfo, FileControl = FakeDisk.new(),
@@ -305,8 +310,48 @@ test "so does bad wind" {
 }
 
 test "a plan that spares the well in the first weather is ruled out by the others" {
-  expect run_on(two_walls(4)) == 0 and Stdout.out.contains("""
-    Recommended: Far wall.
-    Ruled out: Near wall leaves the well buried in 3 of 4 weathers, first with seed 29. With no fences it's buried in 1 of those.
+  expect run_on(two_walls(4)) == 0 and Stdout.out.utf8_lossy() == two_walls_4.utf8_lossy()
+}
+
+test "so is one that buries a field in two weathers of six" {
+  expect run_on(neighbors(1).replace(`"seasons"`, `"weathers": 6, "seasons"`)) == 0
+  expect Stdout.out.utf8_lossy() == neighbors_in_6_weathers.utf8_lossy()
+}
+
+test "in several weathers, the reasons keep their order, and each is given once" {
+  expect run_on("""
+    \{"columns": 20, "rows": 14, "terrain": \{"invented": 87}, "seed": 4, "weathers": 6,
+    "seasons": 8, "brush": 8,
+    "fields": [\{"name": "Amina's millet", "from": [3, 7], "to": [8, 11]},
+      \{"name": "Issa's millet", "from": [11, 7], "to": [15, 10]}],
+    "places": [\{"name": "the well", "from": [9, 11], "buried_at": 4},
+      \{"name": "the shrine", "from": [10, 12], "buried_at": 20}],
+    "plans": [\{"name": "Between", "fences": [\{"from": [10, 4], "to": [10, 12]}]}]}
     """)
+    == 0
+  expect Stdout.out.utf8_lossy() == every_reason_in_6_weathers.utf8_lossy()
+}
+
+test "plans whose averages look the same are ranked by the exact ones" {
+  expect run_on("""
+    \{"columns": 10, "rows": 8, "terrain": \{"invented": 87}, "seed": 20, "weathers": 100,
+    "seasons": 1, "brush": 20, "places": [],
+    "fields": [\{"name": "Amina's millet", "from": [1, 3], "to": [3, 5]}],
+    "plans": [\{"name": "One cell", "fences": [\{"from": [1, 1], "to": [1, 1]}]},
+      \{"name": "Two cells", "fences": [\{"from": [0, 0], "to": [1, 0]}]},
+      \{"name": "South", "fences": [\{"from": [4, 6], "to": [4, 6]}]}]}
+    """)
+    == 0
+  expect Stdout.out.utf8_lossy() == close_averages.utf8_lossy()
+}
+
+test "the seeds go on from 0, and a plan that's worse on average isn't recommended" {
+  expect run_on("""
+    \{"columns": 20, "rows": 14, "terrain": \{"invented": 87}, "seed": 18446744073709551614,
+    "weathers": 4, "seasons": 2, "brush": 20, "places": [],
+    "fields": [\{"name": "Amina's millet", "from": [3, 7], "to": [8, 11]}],
+    "plans": [\{"name": "Stub", "fences": [\{"from": [2, 6], "to": [4, 6]}]}]}
+    """)
+    == 0
+  expect Stdout.out.utf8_lossy() == largest_seeds.utf8_lossy()
 }

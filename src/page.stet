@@ -30,8 +30,9 @@ pub fn html(study: Study, ranking: Ranking) -> Html uses nothing {
 
   sections.push(before_and_after(study, marks, unfenced_name, study.weathers[0].unfenced))
 
-  var conclusions = List<Html>()
-  for sentence in report.conclusions(study, ranking) { conclusions.push("<p>{sentence}</p>") }
+  var paragraphs = List<Html>()
+  if report.ranking_note(study) is some(note) { paragraphs.push("<p>{note}</p>") }
+  for sentence in report.conclusions(study, ranking) { paragraphs.push("<p>{sentence}</p>") }
 
   """
     <!doctype html>
@@ -40,15 +41,15 @@ pub fn html(study: Study, ranking: Ranking) -> Html uses nothing {
     {style}
     <h1>Dunes season by season</h1>
     <p>{report.agreement(study)}</p>
-    <h2>Sand on the fields at the end, in cubic meters</h2>
+    <h2>{report.ranking_title(study)}</h2>
     {table_of(report.ranking_rows(study, ranking))}
-    {conclusions}
+    {paragraphs}
     <h2>Maps</h2>
     <p>North is up, and a cell is 2 m square. A line runs from each number to a dot in its field or
     place, and the key under each map has the names.</p>
     {legend()}
     {sections}
-    <h2>All of the sand, in cubic meters</h2>
+    <h2>{report.budget_title(study)}</h2>
     {table_of(report.budget_rows(study, ranking))}
     </html>
 

@@ -9,9 +9,10 @@ const long_names_report: Str = embed "../test/expected/long_names.txt"
 
 // It's wider than it's high, and has every shade. The tower slumps over the well and over one end
 // of Wall's fence. The plans are ranked in another order than the file's.
-fn dune_field(seed: u64, seasons: Int) -> Study {
+fn dune_field(seed: u64, seasons: Int, weathers: Int = 1) -> Study {
   study.run(site.parse("""
-    \{"columns": 8, "rows": 6, "seed": {seed}, "seasons": {seasons}, "brush": 5,
+    \{"columns": 8, "rows": 6, "seed": {seed}, "seasons": {seasons}, "weathers": {weathers},
+    "brush": 5,
     "terrain": \{"surveyed": [
       [0, 1, 2, 3, 4, 7, 0, 200], [8, 11, 12, 19, 20, 0, 0, 0], [0, 0, 0, 0, 0, 0, 0, 0],
       [0, 0, 0, 0, 0, 0, 0, 0], [0, 0, 1, 0, 0, 0, 0, 0], [0, 0, 0, 0, 0, 2, 0, 0]]},
@@ -314,4 +315,13 @@ test "the page has the report's tables and conclusions" {
 
   between_table_and_maps = contents(page.replace("</table>", "<h2>"), "h2")[1]
   expect words(between_table_and_maps) == report.conclusions(results, ranked)
+}
+
+test "for several weathers too, it has each of the report's lines in order" {
+  results = dune_field(1, 4, weathers: 3)
+  page = page_of(results)
+  without_maps = page.cut_text("<h2>Maps").0 + page.split_text("</section>").list()[3]
+  shown = words(without_maps.split_text("</h1>").list()[1]).join(" ")
+  printed = report.text(results, ranking.rank(results)).replace("meters:", "meters")
+  expect shown.words().list() == printed.words().list()
 }

@@ -2,20 +2,22 @@
 import unicode
 import ./burial { FieldBurials, PlaceBurials }
 import ./excess
-import ./ranking { Entry, Ranking }
-import ./site { Field, Place, Site, unfenced_name }
+import ./ranking { Entry, Ranking, total_sand }
+import ./site { Field, Place, Site, WeatherCount, unfenced_name }
 import ./study { Study }
-import ./trial { Trial }
 import ./verdict { Objection }
 import ./weather { Parted }
 import ./wind
 
+type Tenths = Decimal(1)
+
 pub fn text(study: Study, ranking: Ranking) -> Text uses nothing {
+  note = ranking_note(study).map(line => "{line}\n") else ""
   parts = [
     agreement(study) + "\n",
-    "Sand on the fields at the end, in cubic meters:\n" + aligned(ranking_rows(study, ranking)),
+    "{ranking_title(study)}:\n" + aligned(ranking_rows(study, ranking)) + note,
     conclusions(study, ranking).join("\n") + "\n",
-    "All of the sand, in cubic meters:\n" + aligned(budget_rows(study, ranking)),
+    "{budget_title(study)}:\n" + aligned(budget_rows(study, ranking)),
   ]
 
   parts.join("\n")
@@ -31,43 +33,92 @@ fn aligned(rows: [List<Text>]) -> Text {
 }
 
 pub fn agreement(study: Study) -> Text {
-  "The Stet and Rust models agreed in every cell, each season for "
-    + "{study.site.seasons.with_noun("season", "seasons")}."
+  site = study.site
+  agreed = "The Stet and Rust models agreed in every cell, each season for "
+    + site.seasons.with_noun("season", "seasons")
+  if site.weathers == 1 { return "{agreed}." }
+
+  "{agreed}, in {site.weathers} weathers (seeds {site.seed} to {site.seed_of(site.weathers - 1)})."
+}
+
+pub fn ranking_title(study: Study) -> Text {
+  count = study.site.weathers
+  over = if count == 1 { "" } else { ", averaged over {count} weathers" }
+  "Sand on the fields at the end{over}, in cubic meters"
+}
+
+// Explains the columns that the table only has for several weathers.
+pub fn ranking_note(study: Study) -> Text? {
+  if study.site.weathers == 1 { return none }
+
+  "At least: the least kept off in any weather. Burials: weathers that bury a place or a field."
 }
 
 // The first row has the headings. A plan that's ruled out has a dash in place of a rank.
 pub fn ranking_rows(study: Study, ranking: Ranking) -> List<List<Text>> {
   var rows: List<List<Text>> = [["Plan", "Rank", "Brush"]]
   rows[0].append(study.site.fields.map(field => field.name) + ["In all", "Kept off"])
+  if study.site.weathers > 1 { rows[0].append(["At least", "Burials"]) }
   for at, entry in ranking.entries {
     rank = if entry.objections.is_empty() { "{at + 1}" } else { "-" }
     name = study.site.plans[entry.plan].name
-    rows.push(ranking_row(study, ranking, name, rank, study.weathers[0].fenced[entry.plan]))
+    rows.push(ranking_row(study, ranking, name, rank, entry.plan))
   }
 
-  rows.push(ranking_row(study, ranking, unfenced_name, "", study.weathers[0].unfenced))
+  rows.push(ranking_row(study, ranking, unfenced_name, "", none))
   rows
 }
 
-fn ranking_row(study: Study, ranking: Ranking, name: Str, rank: Str, trial: Trial) -> List<Text> {
-  total = verdict.sand_on_fields(study.site, trial)
-  var row: List<Text> = [name, rank, "{trial.land.brush()}"]
-  for field in study.site.fields { row.push("{excess.sand_on(field, trial)}") }
-  row + ["{total}", "{ranking.unfenced_sand - total}"]
+fn ranking_row(study: Study, ranking: Ranking, name: Str, rank: Str, plan: Size?) -> List<Text> {
+  (site, weathers) = (study.site, study.weathers)
+  total = total_sand(study, plan)
+  on_fields =
+    site.fields.map(field => weathers.sum(weather => excess.sand_on(field, weather.trial(plan))))
+  var row: List<Text> = [name, rank, "{weathers[0].trial(plan).land.brush()}"]
+  for sum in on_fields + [total, ranking.unfenced_sand - total] {
+    row.push(average(sum, site.weathers))
+  }
+
+  if site.weathers == 1 { return row }
+
+  least = weathers.map(weather => verdict.kept_off(site, weather, plan)).min()
+    else panic("there's a weather")
+  row + ["{least}", "{weathers.count(weather => burial.is_any_buried(site, weather, plan))}"]
+}
+
+// One weather's sand is a whole number. An average has one decimal, with halves away from zero.
+fn average(sum: Int, weathers: WeatherCount) -> Text {
+  if weathers == 1 { return "{sum}" }
+
+  (Tenths.from_ratio(sum, weathers, :half_up) else panic("no map holds that much sand")).text()
+}
+
+pub fn budget_title(study: Study) -> Text {
+  count = study.site.weathers
+  over = if count == 1 { "" } else { ", added up over {count} weathers" }
+  "All of the sand{over}, in cubic meters"
 }
 
 pub fn budget_rows(study: Study, ranking: Ranking) -> List<List<Text>> {
   var rows: List<List<Text>> = [["Plan", "At first", "Blown in", "Blown out", "At the end"]]
   for entry in ranking.entries {
-    rows.push(budget_row(study.site.plans[entry.plan].name, study.weathers[0].fenced[entry.plan]))
+    rows.push(budget_row(study, study.site.plans[entry.plan].name, entry.plan))
   }
 
-  rows + [budget_row(unfenced_name, study.weathers[0].unfenced)]
+  rows + [budget_row(study, unfenced_name, none)]
 }
 
-fn budget_row(name: Str, trial: Trial) -> List<Text> {
-  sand = trial.sand
-  [name, "{sand.first_total}", "{sand.blown_in}", "{sand.blown_out}", "{sand.heights.sum()}"]
+fn budget_row(study: Study, name: Str, plan: Size?) -> List<Text> {
+  var at_first = 0, blown_in = 0, blown_out = 0, at_end = 0
+  for weather in study.weathers {
+    sand = weather.trial(plan).sand
+    at_first += sand.first_total
+    blown_in += sand.blown_in
+    blown_out += sand.blown_out
+    at_end += sand.heights.sum()
+  }
+
+  [name, "{at_first}", "{blown_in}", "{blown_out}", "{at_end}"]
 }
 
 // The recommendation, and then a sentence for each objection to a plan.

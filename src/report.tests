@@ -1,7 +1,7 @@
 import ./grid { Point }
 import ./land { Land }
 import ./old_model { OldModel }
-import ./trial { Crossings, Difference, Mismatch }
+import ./trial { Crossings, Difference, Mismatch, Trial }
 
 // The land is bare, so its sand blows in from the north and east. There's brush for one side.
 table Kind | fences: Str {
@@ -195,6 +195,55 @@ test "a plan is ruled out by any weather, for the reasons that a tally by hand g
     start = "Ruled out: {plan.name} "
     expect sentences.filter(line => line.starts_with(start))
       == expected.map(reason => start + reason)
+  }
+}
+
+test "the tables have the averages, the least and the sums of what each seed gives alone" (
+  sketch: Sketch,
+) {
+  village = sketch.site(sketch.seed, sketch.weathers)
+  results = study.run(village)
+  ranked = ranking.rank(results)
+  alone = List.filled_by(sketch.weathers, at => study.run(sketch.site(sketch.seed +% u64(at), 1)))
+  rankings = alone.map(one => ranking_rows(one, ranking.rank(one)))
+  budgets = alone.map(one => budget_rows(one, ranking.rank(one)))
+  for row in ranking_rows(results, ranked)[1..] {
+    for column in 3..7 {
+      expect row[column] == in_tenths(column_of(rankings, row[0], column).sum(), sketch.weathers)
+    }
+
+    ground = village.plans.first_where(plan => plan.name == row[0])?.land else village.unfenced
+    burials = sketch.tallies(ground).count(
+      tally => tally.buries_well or tally.buries_field(village, 0) or tally.buries_field(village, 1)
+    )
+    expect row.size == 9 and row[7].to_int() == column_of(rankings, row[0], 6).min()
+    expect row[2] == "{ground.brush()}" and row[8] == "{burials}"
+  }
+
+  for row in budget_rows(results, ranked)[1..] {
+    sums = List.filled_by(4, at => column_of(budgets, row[0], at + 1).sum())
+    expect row[1..] == sums.map(sum => "{sum}") and sums[0] + sums[1] - sums[2] == sums[3]
+  }
+}
+
+// The number that each table has for this plan in this column.
+fn column_of(tables: [List<List<Text>>], plan: Str, column: Size) -> List<Int> {
+  tables.map(
+    rows => rows.first_where(row => row[0] == plan)?.get(column)?.to_int() else panic("no number")
+  )
+}
+
+fn in_tenths(sum: Int, count: Int) -> Text {
+  tenths = (20 * sum.abs() + count) / (2 * count)
+  "{if sum < 0 and tenths > 0 { "-" } else { "" }}{tenths / 10}.{tenths % 10}"
+}
+
+test "an average's halves go away from zero, and it's never -0.0" {
+  expect [1, -1, 3, -3, 0, 40].map(sum => average(sum, 4))
+    == ["0.3", "-0.3", "0.8", "-0.8", "0.0", "10.0"]
+  expect [-4, -5, 115, 995].map(sum => average(sum, 100)) == ["0.0", "-0.1", "1.2", "10.0"]
+  for weathers in 2..=100 {
+    for sum in -200..=200 { expect average(sum, weathers) == in_tenths(sum, weathers) }
   }
 }
 

@@ -1,5 +1,5 @@
 // Judges one plan: how much sand it leaves on the fields, and whether anything rules it out.
-import ./burial { FieldBurials, PlaceBurials, has_worst, spares_field_in, spares_place_in }
+import ./burial { FieldBurials, PlaceBurials, buries_nothing, has_worst }
 import ./excess { sand_on, slabs_on }
 import ./land { Land }
 import ./site { Field, Place, Site }
@@ -20,11 +20,6 @@ pub spec fn slabs_on_fields(site: Site, trial: Trial) -> Int {
 
 spec fn keeps_clear_of(place: Place, land: Land) -> Bool {
   every cell in place.cells { land.fences.get(cell) == false }
-}
-
-spec fn buries_nothing(site: Site, weather: Weather, plan: Size) -> Bool {
-  (every place in site.places { spares_place_in(weather, plan, place) })
-    and (every field in site.fields { spares_field_in(weather, plan, field) })
 }
 
 pub spec fn is_allowed(site: Site, weathers: [Weather], plan: Size) -> Bool {
@@ -51,6 +46,11 @@ pub fn sand_on_fields(site: Site, trial: Trial) -> Int {
   var total = 0
   for field in site.fields { total += sand_on(field, trial) }
   total
+}
+
+// How much less sand the fields end with than with no fences, in the same weather.
+pub fn kept_off(site: Site, weather: Weather, plan: Size?) -> Int {
+  sand_on_fields(site, weather.unfenced) - sand_on_fields(site, weather.trial(plan))
 }
 
 fn is_fenced_over(place: Place, land: Land) -> Bool {
