@@ -355,3 +355,17 @@ test "the seeds go on from 0, and a plan that's worse on average isn't recommend
     == 0
   expect Stdout.out.utf8_lossy() == largest_seeds.utf8_lossy()
 }
+
+test "Near wall's third map is for seed 29, and has the well buried where its After map doesn't" {
+  expect run_on(two_walls(4)) == 0
+  sections = saved_maps().split_text("<section>").list()[1..]
+  expect sections.map(section => section.count("<figure>")) == [3, 3, 2]
+  expect sections[1].starts_with("<h3>Near wall (ruled out)</h3>")
+
+  figures = sections[1].split_text("<figure><figcaption>").list()[1..]
+  expect figures.map(figure => figure.cut('<').0)
+    == ["Before", "After 4 seasons with seed 28", "After 4 seasons with seed 29, its worst weather"]
+
+  red_outline = "fill=\"none\" stroke=\"{picture.buried_place_color}\""
+  expect figures.map(figure => figure.count(red_outline)) == [0, 0, 1]
+}

@@ -4,9 +4,10 @@ import ./marks { Mark }
 import ./picture { Shade }
 import ./ranking { Ranking }
 import ./report
-import ./site { unfenced_name }
+import ./site { Site, unfenced_name }
 import ./study { Study }
 import ./trial { Trial }
+import ./verdict
 
 const style: Html = embed "style.html"
 
@@ -23,12 +24,10 @@ pub fn html(study: Study, ranking: Ranking) -> Html uses nothing {
     }
 
     name = study.site.plans[entry.plan].name
-    sections.push(
-      before_and_after(study, marks, name + status, study.weathers[0].fenced[entry.plan])
-    )
+    sections.push(maps_of(study, marks, name + status, entry.plan))
   }
 
-  sections.push(before_and_after(study, marks, unfenced_name, study.weathers[0].unfenced))
+  sections.push(maps_of(study, marks, unfenced_name, none))
 
   var paragraphs = List<Html>()
   if report.ranking_note(study) is some(note) { paragraphs.push("<p>{note}</p>") }
@@ -56,15 +55,30 @@ pub fn html(study: Study, ranking: Ranking) -> Html uses nothing {
     """
 }
 
-fn before_and_after(study: Study, marks: [Mark], heading: Str, trial: Trial) -> Html {
-  after = "After {trial.seasons_run.with_noun("season", "seasons")}"
-  start = Trial.start(trial.land, trial.seed)
-  """
-    <section><h3>{heading}</h3>
-    <figure><figcaption>Before</figcaption>{picture.draw(study.site, marks, start, "Before")}</figure>
-    <figure><figcaption>{after}</figcaption>{picture.draw(study.site, marks, trial, after)}</figure>
-    </section>
-    """
+// `plan` is none for the land with no fences.
+fn maps_of(study: Study, marks: [Mark], heading: Str, plan: Size?) -> Html {
+  site = study.site
+  first = study.weathers[0].trial(plan)
+  var figures: List<Html> = [
+    figure(site, marks, Trial.start(first.land, first.seed), "Before"),
+    figure(site, marks, first, after(site, first)),
+  ]
+
+  if site.weathers > 1 and plan is some(at) {
+    worst = study.weathers[verdict.worst_weather(site, study.weathers, at)].fenced[at]
+    figures.push(figure(site, marks, worst, "{after(site, worst)}, its worst weather"))
+  }
+
+  "<section><h3>{heading}</h3>\n{figures}</section>"
+}
+
+fn after(site: Site, trial: Trial) -> Text {
+  seasons = "After {trial.seasons_run.with_noun("season", "seasons")}"
+  if site.weathers == 1 { seasons } else { "{seasons} with seed {trial.seed}" }
+}
+
+fn figure(site: Site, marks: [Mark], trial: Trial, caption: Str) -> Html {
+  "<figure><figcaption>{caption}</figcaption>{picture.draw(site, marks, trial, caption)}</figure>\n"
 }
 
 fn legend() -> Html {

@@ -3,7 +3,6 @@
 import html as html_reader
 import ./land { Land }
 import ./old_model { OldModel }
-import ./site
 
 const long_names_report: Str = embed "../test/expected/long_names.txt"
 
@@ -324,4 +323,28 @@ test "for several weathers too, it has each of the report's lines in order" {
   shown = words(without_maps.split_text("</h1>").list()[1]).join(" ")
   printed = report.text(results, ranking.rank(results)).replace("meters:", "meters")
   expect shown.words().list() == printed.words().list()
+}
+
+test "After maps show the first weather, and a third map has the sand of the seed in its caption" (
+  seed: u64,
+  seasons: FewSeasons,
+) {
+  results = dune_field(seed, seasons, weathers: 3)
+  page = page_of(results)
+  start = "After {seasons.with_noun("season", "seasons")} with seed"
+  lands = results.site.plans + [site.Plan { name: "No fences", land: results.site.unfenced }]
+  for at, plan in lands {
+    section = contents(page, "section").first_where(it => it.starts_with("<h3>{plan.name}"))
+      else panic("not drawn")
+    (figures, captions) = (contents(section, "figure"), contents(section, "figcaption"))
+    expect captions[0] == "Before" and captions[1] == "{start} {seed}"
+    expect painted(page, figures[0]) == expected(plan.land, seed, 0)
+    expect painted(page, figures[1]) == expected(plan.land, seed, seasons)
+    expect figures.size == if plan.name == "No fences" { 2 } else { 3 }
+    if figures.size == 2 { continue }
+
+    worst = seed +% u64(verdict.worst_weather(results.site, results.weathers, at))
+    expect captions[2] == "{start} {worst}, its worst weather"
+    expect painted(page, figures[2]) == expected(plan.land, worst, seasons)
+  }
 }

@@ -1,6 +1,6 @@
 // Puts the plans in order, and picks the one to recommend.
 import ./study { Study }
-import ./verdict { Objection, is_allowed, is_founded, slabs_on_fields }
+import ./verdict { Objection, is_allowed, is_founded, slabs_on_fields, slabs_under }
 
 // `plan` is the plan's position in the site file. Sand is added up over the weathers. Every plan
 // has the same number of those, so the sums compare just as the exact averages do.
@@ -9,9 +9,7 @@ pub data Entry { plan: Size, sand_on_fields: Int, brush: Size, objections: List<
 pub data Ranking { entries: List<Entry>, unfenced_sand: Int, recommended: Size? }
 
 spec fn sand_under(study: Study, plan: Size) -> Int {
-  study.weathers.sum(
-    weather => weather.fenced.get(plan).map(trial => slabs_on_fields(study.site, trial)) else 0
-  )
+  study.weathers.sum(weather => slabs_under(study.site, weather, plan))
 }
 
 spec fn sand_with_no_fences(study: Study) -> Int {

@@ -18,6 +18,14 @@ pub spec fn slabs_on_fields(site: Site, trial: Trial) -> Int {
   site.fields.sum(field => slabs_on(field, trial.sand.heights))
 }
 
+pub spec fn slabs_under(site: Site, weather: Weather, plan: Size) -> Int {
+  weather.fenced.get(plan).map(trial => slabs_on_fields(site, trial)) else 0
+}
+
+spec fn slabs_kept_off(site: Site, weather: Weather, plan: Size) -> Int {
+  slabs_on_fields(site, weather.unfenced) - slabs_under(site, weather, plan)
+}
+
 spec fn keeps_clear_of(place: Place, land: Land) -> Bool {
   every cell in place.cells { land.fences.get(cell) == false }
 }
@@ -50,7 +58,28 @@ pub fn sand_on_fields(site: Site, trial: Trial) -> Int {
 
 // How much less sand the fields end with than with no fences, in the same weather.
 pub fn kept_off(site: Site, weather: Weather, plan: Size?) -> Int {
+  claim if plan is some(at) { result == slabs_kept_off(site, weather, at) }
+
   sand_on_fields(site, weather.unfenced) - sand_on_fields(site, weather.trial(plan))
+}
+
+// Returns the first weather in which the plan buries anything. If there's none, it's the one in
+// which the plan kept off least, and the earliest on a tie.
+pub fn worst_weather(site: Site, weathers: [Weather], plan: Size) -> Size {
+  proved require every weather in weathers { has_worst(weather, plan, site.fields) }
+  claim result < weathers.size
+  claim every at in 0..result { buries_nothing(site, weathers[at], plan) }
+  claim if buries_nothing(site, weathers[result], plan) {
+    least = slabs_kept_off(site, weathers[result], plan)
+    every at, weather in weathers {
+      slabs = slabs_kept_off(site, weather, plan)
+      buries_nothing(site, weather, plan) and (slabs > least or (slabs == least and at >= result))
+    }
+  }
+
+  weathers.find_where(weather => burial.is_any_buried(site, weather, plan))
+    else weathers.find_min_by(weather => kept_off(site, weather, plan))
+    else panic("there's a weather")
 }
 
 fn is_fenced_over(place: Place, land: Land) -> Bool {

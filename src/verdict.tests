@@ -118,3 +118,22 @@ test "a field is compared with no fences in the same weather, and a tie goes to 
   burials = FieldBurials { count: 3, worst: at_start(3), worst_weather: 2 }
   expect objections(village, weathers, 0) == [:buries_field(village.fields[0], burials)]
 }
+
+// Each pair is the slabs on a field of ten cells in one weather, with the plan and with no fences.
+fn worst_of(depths: [(Size, Size)]) -> Size {
+  rest = List.filled(9, Size(0))
+  village = strip_site([0] + rest, `{"name": "Millet", "from": [0, 0], "to": [9, 0]}`)
+  weathers = depths.map(
+    ((fenced, unfenced)) => weather_of(village, lying([fenced] + rest), lying([unfenced] + rest))
+  )
+  worst_weather(village, weathers, 0)
+}
+
+test "the worst weather is the first that buries anything, even if a later one is deeper" {
+  expect worst_of([(1, 0), (2, 0), (9, 0)]) == 1
+}
+
+test "if none does, it's the first that keeps off least, and not the one with the most sand" {
+  expect worst_of([(9, 14), (1, 3), (5, 7), (0, 4)]) == 1
+  expect worst_of([(0, 0), (0, 0), (1, 0)]) == 2
+}
