@@ -1,4 +1,5 @@
 // Puts the plans in order, and picks the one to recommend.
+import ./burial
 import ./study { Study }
 import ./verdict { Objection, is_allowed, is_founded, slabs_on_fields, slabs_under }
 
@@ -63,6 +64,18 @@ pub fn rank(study: Study) -> Ranking uses nothing {
   claim if result.recommended is some(best) {
     is_worth_building(study, best) and every other in 0..study.site.plans.size {
       if may_build(study, other) { sand_under(study, best) <= sand_under(study, other) }
+    }
+  }
+
+  // Whichever of the file's weathers comes, that plan leaves every place and every field unburied.
+  claim if result.recommended is some(best) {
+    every at in 0..study.site.weathers {
+      (weather, trial) = (study.weathers[at], study.weathers[at].fenced[best])
+      (trial.land, trial.seed) == (study.site.plans[best].land, study.site.seed_of(at))
+        and (every place in study.site.places { burial.spares_place(place, trial) })
+        and (every field in study.site.fields {
+          burial.spares_field(field, trial, weather.unfenced)
+        })
     }
   }
 

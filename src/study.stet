@@ -49,7 +49,16 @@ pub fn run(site: Site) -> Study uses OldModel {
     invariant Weather.next_season.calls.size == season * site.weathers
 
     // Each is replaced as it goes, so that there's never a second copy of them all.
-    for at in 0..site.weathers { weathers[at] = weathers[at].next_season(site) }
+    for at in 0..site.weathers {
+      invariant weathers.size == site.weathers and every other, weather in weathers {
+        weather.is_run_of(site, site.seed_of(other), if other < at { season + 1 } else { season })
+      }
+
+      invariant Weather.next_season never failed
+      invariant Weather.next_season.calls.size == season * site.weathers + at
+
+      weathers[at] = weathers[at].next_season(site)
+    }
   }
 
   Study { site, weathers }

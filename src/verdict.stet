@@ -1,5 +1,7 @@
 // Judges one plan: how much sand it leaves on the fields, and whether anything rules it out.
-import ./burial { FieldBurials, PlaceBurials, buries_nothing, has_worst }
+import ./burial {
+  FieldBurials, PlaceBurials, buries_nothing, has_worst, spares_field_in, spares_place_in,
+}
 import ./excess { sand_on, slabs_on }
 import ./land { Land }
 import ./site { Field, Place, Site }
@@ -19,7 +21,7 @@ pub spec fn slabs_on_fields(site: Site, trial: Trial) -> Int {
 }
 
 pub spec fn slabs_under(site: Site, weather: Weather, plan: Size) -> Int {
-  weather.fenced.get(plan).map(trial => slabs_on_fields(site, trial)) else 0
+  if weather.fenced.get(plan) is some(trial) { slabs_on_fields(site, trial) } else { 0 }
 }
 
 spec fn slabs_kept_off(site: Site, weather: Weather, plan: Size) -> Int {
@@ -99,19 +101,56 @@ pub fn objections(site: Site, weathers: [Weather], plan: Size) -> List<Objection
 
   land = site.plans[plan].land
   var found = List<Objection>()
-  for place in site.places {
+  for at, place in site.places {
+    invariant found.is_empty() == every weather in weathers {
+      every done in site.places[..at] { spares_place_in(weather, plan, done) }
+    }
+
+    invariant every objection: Objection {
+      found.has(objection)
+        == (objection is :buries_place(done, burials)
+          and site.places[..at].has(done)
+          and burials.are_true(done, weathers, plan))
+    }
+
     if burial.of_place(place, weathers, plan) is some(burials) {
       found.push(:buries_place(place, burials))
     }
   }
 
+  spec for_places = found
   for at, field in site.fields {
+    invariant found.is_empty()
+      == (for_places.size == 0 and every weather in weathers {
+        every done in site.fields[..at] { spares_field_in(weather, plan, done) }
+      })
+
+    invariant every objection: Objection {
+      found.has(objection)
+        == (for_places.has(objection)
+          or (objection is :buries_field(done, burials)
+            and site.fields[..at].has(done)
+            and burials.are_true(done, weathers, plan)))
+    }
+
     if burial.of_field(site.fields, at, weathers, plan) is some(burials) {
       found.push(:buries_field(field, burials))
     }
   }
 
-  for place in site.places {
+  spec for_burials = found
+  for at, place in site.places {
+    invariant found.is_empty()
+      == (for_burials.size == 0 and every done in site.places[..at] { keeps_clear_of(done, land) })
+
+    invariant every objection: Objection {
+      found.has(objection)
+        == (for_burials.has(objection)
+          or (objection is :fences_place(done)
+            and site.places[..at].has(done)
+            and not keeps_clear_of(done, land)))
+    }
+
     if is_fenced_over(place, land) { found.push(:fences_place(place)) }
   }
 

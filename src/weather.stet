@@ -88,7 +88,9 @@ pub fn Weather.next_season(self, site: Site) -> Weather {
 
   unfenced = advance(@unfenced, none)
   fenced = List.filled_by(@fenced.size, at => advance(@fenced[at], site.plans[at].name))
-  Weather { worst: all_worst_so_far(@worst, site, fenced, unfenced), unfenced, fenced }
+  prove have_run(fenced, site, @seed(), @unfenced.seasons_run + 1)
+  worst = all_worst_so_far(@worst, site, fenced, unfenced)
+  Weather { unfenced, fenced, worst }
 }
 
 fn all_worst_so_far(
