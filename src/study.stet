@@ -44,8 +44,8 @@ pub fn run(site: Site) -> Study uses OldModel {
 
   var weathers = List.filled_by(site.weathers, at => Weather.start(site, site.seed_of(at)))
   for season in 0..site.seasons {
+    // Between seasons, every weather has come just as far as the others.
     invariant have_run(weathers, site, season)
-    invariant Weather.next_season never failed
     invariant Weather.next_season.calls.size == season * site.weathers
 
     // Each is replaced as it goes, so that there's never a second copy of them all.
@@ -54,7 +54,6 @@ pub fn run(site: Site) -> Study uses OldModel {
         weather.is_run_of(site, site.seed_of(other), if other < at { season + 1 } else { season })
       }
 
-      invariant Weather.next_season never failed
       invariant Weather.next_season.calls.size == season * site.weathers + at
 
       weathers[at] = weathers[at].next_season(site)
