@@ -12,11 +12,12 @@ site() {
 END
 }
 
-# Both models have to agree, and the sand has to add up for the plan and for no fences.
+# Both models have to agree, and the sand has to add up for the plan and for no fences. There are
+# four maps, or as many as given.
 check() {
   "$PROGRAM" site.json maps.html > out
   tail -n 2 out | awk '$(NF-3) + $(NF-2) - $(NF-1) == $NF { good++ } END { exit good != 2 }'
-  test "$(grep -c '<figure>' maps.html)" = 4
+  test "$(grep -c '<figure>' maps.html)" = "${1:-4}"
 }
 
 site '{"invented": 1}' 12 > site.json
@@ -30,6 +31,11 @@ wells=$(awk 'BEGIN {
 site '{"invented": 1}' 1 "$wells" > site.json
 check
 test "$(grep -c 'class="mark"' maps.html)" = $((4 * 4098))
+
+# Several weathers give the plan a third map. slow/most_weathers.sh runs 100.
+site '{"invented": 1}' 1 | sed 's/"seasons"/"weathers": 3, &/' > site.json
+check 5
+grep -qF 'in 3 weathers (seeds 18446744073709551615 to 1)' out
 
 cliff=$(awk 'BEGIN {
   for (x = 0; x < 256; x++) row = row (x ? "," : "") (x < 128 ? 0 : 400)
