@@ -3,7 +3,7 @@
 `dunes` helps land managers choose where to put a few brush fences. It blows sand across a map for
 each of their plans, ranks the plans by how much sand they keep off the millet fields, and draws
 maps from before and after. It never recommends a plan that puts a fence on a well or another marked
-place, or that buries one of those or a field in the weather that it ran.
+place, or that buries one of those or a field in any of the weathers that it ran.
 
 It takes over erosion, transport and slumping from an older Rust model, in [legacy/](legacy/), and
 still calls that for wind. Both models run every season, and there's no ranking unless they agree in
@@ -37,7 +37,7 @@ Open tmp/maps.html in a browser for the maps. The printed report includes:
 | Exit code | Meaning |
 |-|-|
 | 0 | The plans were ranked, though it may be that none is recommended. |
-| 1 | The models parted. The message has the season, the plan, the cell and both heights. |
+| 1 | The models parted. The message has the season, the plan, the cell and both heights, and the weather's seed if there are several. |
 | 2 | The command line or the site file is wrong. |
 | 3 | The maps or the report couldn't be written. |
 | 4 | The Rust code returned impossible wind or terrain. |
@@ -49,7 +49,41 @@ under other numbers, and on the largest grids, neighboring cells' dots run toget
 corners in the key.
 
 The example takes well under a second. The largest grid takes about a sixth of a second for each
-plan and season.
+plan, season and weather, and about 2 MB of memory for each plan and weather.
+
+## Many weathers
+A fence is built once, and nobody knows what weather will come. To judge every plan in 20 weathers,
+give `weathers` in the site file:
+
+    "seed": 2027,
+    "weathers": 20,
+
+They have the seeds 2027 to 2046, and each is just the run that its seed gives alone. The plans are
+ranked by their exact averages, and one that buries a place or a field in any weather is ruled out.
+The example's report then includes:
+
+    Sand on the fields at the end, averaged over 20 weathers, in cubic meters:
+    Plan          Rank  Brush  Amina's millet  Issa's millet  In all  Kept off  At least  Burials
+    North wall       1     23            10.8           39.4    50.1      64.5        39        0
+    Field's edge     2     15            68.4           30.6    99.0      15.6         1        0
+    Great wall       -     44             6.3            9.3    15.6      99.0        60        0
+    Close hook       -     34             8.4           22.7    31.1      83.5        49       12
+    Long slant       -     36            10.7           26.1    36.7      77.9        49        8
+    No fences               0            73.4           41.2   114.6       0.0         0        0
+    At least: the least kept off in any weather. Burials: weathers that bury a place or a field.
+
+    Recommended: North wall.
+    Ruled out: Great wall needs 44 cells of brush, and there's enough for 36.
+    Ruled out: Close hook leaves the well buried in 12 of 20 weathers, first with seed 2027.
+    Ruled out: Long slant leaves the well buried in 8 of 20 weathers, first with seed 2027.
+
+Each average is rounded by itself, so the fields' may not add up to "In all". Every After map shows
+the first weather, and each plan has a third map of its worst. That's the first in which it buries a
+place or a field or, if there's none, the one in which it kept off least.
+
+**More weathers lower the risk, but don't remove it.** A plan that's safe in all that were run may
+still bury a well in the one that comes. Field's edge buries nothing in these 20, but it buries a
+place or a field with 5 of the seeds from 1 to 100.
 
 ## The site file
 It's JSON, like [examples/village.json](examples/village.json). A cell is 2 m square, and sand is
@@ -60,7 +94,8 @@ and y cells south of the north-west corner, which is `[0, 0]`.
 |-|-|
 | `columns`, `rows` | The grid's size, each from 1 to 256. |
 | `terrain` | `{"invented": SEED}` for the Rust model's dunes, or `{"surveyed": [[0, 3, …], …]}` with a row of depths, from 0 to 400 slabs, for each row of the grid from the north. |
-| `seed` | Chooses the weather and each slab's luck. Try a few before you build, since a close ranking, or a well that's nearly buried, can go the other way. |
+| `seed` | Chooses the weather and each slab's luck. |
+| `weathers` | How many weathers to run, from 1 to 100, or 1 if it's left out. Their seeds are `seed`, `seed` + 1 and so on, with 0 after the largest, 18446744073709551615. Run many before you build, since a close ranking, or a well that's nearly buried, can go the other way. |
 | `seasons` | How many to run. A year has four, and starts with the harmattan. |
 | `brush` | How many cells of fence there's brush for. |
 | `fields` | Rectangles that don't overlap, each with a `name` and the corners `from` and `to`. |
@@ -80,7 +115,7 @@ Each season has a few storms, drawn from the Rust model's wind tables. In each s
 - **Slumping.** Sand slides until no cell is more than five slabs above the next.
 
 Each random choice is a hash of the seed, the season, the storm and the cell. So the two models make
-the same choices without sharing a generator, and every plan has the same weather and luck.
+the same choices without sharing a generator, and every plan has the same weathers and luck.
 
 ## What's proved, and what isn't
 The proofs hold for every input, of the calls that return. They don't rule out a crash, or show that
@@ -97,11 +132,13 @@ a run ends. All of the Rust code is only tested, and so are the physics' chances
 
 **The two models**
 - Proved: nothing is ranked, reported or saved unless each plan, and the land with no fences, ran
-  every season, and each season's heights and edge counts equaled the Rust model's answer.
-- Proved: the mismatch that's found is real, and is the first, by season, then by plan, and then row
-  by row. It holds that season, that plan's name and each model's own numbers.
+  every season of every weather, and each season's heights and edge counts equaled the Rust model's
+  answer.
+- Proved: the mismatch that's found is real, and is the first, by season, then by weather, then by
+  plan, and then row by row. It holds that season, that weather's seed, that plan's name and each
+  model's own numbers.
 - Checked on every run, and tested on generated land: that the models do agree.
-- Only tested: putting a mismatch into words.
+- Only tested: putting a mismatch into words, and the seed in a message about impossible wind.
 
 **The site**
 - Proved: the site has the file's numbers, terrain, fields, places and plans. A field or a place has
@@ -112,14 +149,19 @@ a run ends. All of the Rust code is only tested, and so are the physics' chances
 
 **The ranking**
 - Proved: the plan that's chosen to recommend is within the brush, has no fence on a marked place,
-  and buries no marked place and no field. No other such plan leaves less sand on the fields, and one
-  is chosen if any beats no fences.
+  and buries no marked place and no field in any of the weathers. No other such plan leaves less sand
+  on the fields on average, and one is chosen if any beats no fences on average.
 - Proved: a marked place is judged by exactly the most sand that each of its cells held, at first or
   after any storm.
 - Proved: a field is buried if, after any season, it holds 5 cm or more of sand, on average, above
-  what it holds with no fences after that season. The reason has the greatest such excess, and the
-  earliest season that had it. A recommended plan may still put a deep drift on part of a field.
-- All of that is for the one seed in the site file. In other weather the same plan may bury a well.
+  what it holds with no fences after that season of that weather. The reason has the greatest such
+  excess, and the earliest weather and then season that had it. A recommended plan may still put a
+  deep drift on part of a field.
+- Proved: a reason counts exactly the weathers that bury its place or field. For a place, it has the
+  first of them, and how many of them bury it with no fences too.
+- Proved: the weather that's picked as a plan's worst is the first that buries anything, or else the
+  first in which it kept off least. That the third map shows that weather is only tested.
+- All of that is for the site file's weathers. In another, the same plan may bury a well.
 - Proved: the ranking has every plan once, in order, with every reason for ruling it out and no
   false one.
 - Only tested: the order of a plan's reasons, and that none is given twice.
@@ -128,6 +170,9 @@ a run ends. All of the Rust code is only tested, and so are the physics' chances
 - Proved: a season's wind is refused unless it has at most 123 storms, each of 0 to 60 m/s from one
   of the eight compass points. Only wind that passed moves sand. Each of its storms blows once,
   unchanged and in order, with the same dice for every plan.
+- Proved: there are as many weathers as the file asks for, with the seeds that follow from its own.
+  In each, every plan starts from the site's terrain and runs with that weather's seed.
+- Only tested: that a weather's sand equals that of a separate run with its seed.
 - Checked by the compiler: the answer depends only on the site file and what the Rust code returns.
 - Only tested: that the Rust code gives the same storms whenever it's asked about a seed and season.
 
@@ -141,3 +186,5 @@ a run ends. All of the Rust code is only tested, and so are the physics' chances
   mix of three plans that help, do nothing or need too much brush. They also follow each number to
   its outline and its name, and check that none is cut off or covered. That goes by the SVG's
   coordinates and a wide font, and not by a browser.
+- Only tested: the tables' averages, rounding, sums, "At least" and "Burials". On generated sites,
+  they and the reasons are compared with a tally of a separate run for each seed.
