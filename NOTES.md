@@ -1,7 +1,9 @@
 # Notes
 
 ## Open questions
-None.
+- Should the "Fetch" line ever name a plan that's ruled out for more than its brush? The ticket for
+  `extra_brush` chooses by brush and sand alone, so it could say to build a plan that buries a well.
+  Rule 3 forbids that, so such a plan is passed over, and the line names the best safe one, if any.
 
 ## Rules that must always hold
 1. Sand never appears or vanishes, apart from what's counted crossing the edge of the map.
@@ -16,6 +18,9 @@ None.
 7. A run never changes a file unless I gave its name for the maps, and that name ends in .html or
    .htm.
 8. Each weather gives exactly the sand that its seed gives alone.
+9. The brush that I'm told to fetch is exactly what the plan lacks, and never more than
+   `extra_brush`.
+10. Giving `extra_brush` changes nothing in the report or the page but the "Fetch" line.
 
 ## Other rules
 - A plan's score is all of the sand lying on the fields after the last season, including any that
@@ -25,6 +30,9 @@ None.
 - A plan's reasons come in this order: buried places, buried fields, places with a fence on them,
   brush. Within a kind they keep the file's order.
 - A plan that does no better than no fences, on average, isn't recommended.
+- The "Fetch" line comes just after the line about the recommendation. Of the safe plans that lack
+  from 1 to `extra_brush` cells, it names the one with the best score, and ties go as above. There's
+  no line unless that plan beats the recommended one, or no fences if none is recommended.
 - A marked place counts as buried if it was after any storm, even if the wind later uncovered it.
 - No plan is recommended while a marked place is buried under it, even if it's buried with no fences
   too. The report says when that's so.
@@ -56,6 +64,8 @@ None.
   in how many of those it's buried with no fences, unless that's none.
 - A buried field's line says how many weathers bury it, and gives the worst one's seed.
 - Each average is rounded by itself to one decimal, with halves away from zero, and is never -0.0.
+- The "Fetch" line rounds the difference of the exact averages in the same way, even to 0.0, and ends
+  with ", on average."
 - "Burials" counts a weather once, however much it buries. No fences has a count too.
 - The table of all the sand has sums over the weathers, so each row still adds up.
 - Every After map is of the first weather. Each plan has a third map, of the end of its worst
