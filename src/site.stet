@@ -38,6 +38,7 @@ data SiteFile {
   weathers: WeatherCount = 1,
   seasons: Positive,
   brush: Size,
+  extra_brush: u64 = 0,
   fields: List<FieldEntry>,
   places: List<PlaceEntry>,  // This has no default, so that nobody forgets the wells.
   plans: List<PlanEntry>,
@@ -65,6 +66,7 @@ pub type Site {
   pub readonly weathers: WeatherCount,
   pub readonly seasons: Positive,
   pub readonly brush: Size,
+  pub readonly extra_brush: u64,  // How many more cells of brush could be fetched.
   pub readonly fields: List<Field>,
   pub readonly places: List<Place>,
   pub readonly plans: List<Plan>,
@@ -127,7 +129,7 @@ spec fn is_site_of(site: Site, file: SiteFile) -> Bool {
   map = site.unfenced.grid
   (map.columns, map.rows) == (file.columns, file.rows)
     and (site.seed, site.seasons, site.brush) == (file.seed, file.seasons, file.brush)
-    and site.weathers == file.weathers
+    and (site.weathers, site.extra_brush) == (file.weathers, file.extra_brush)
     and is_terrain_of(site.unfenced.first_heights, file.terrain, map)
     and site.fields.size == file.fields.size
     and site.places.size == file.places.size
@@ -200,6 +202,7 @@ fn read_site(file: SiteFile) -> Site {
     weathers: file.weathers,
     seasons: file.seasons,
     brush: file.brush,
+    extra_brush: file.extra_brush,
     fields,
     places: file.places.map(entry => read_place(map, entry)),
     plans: file.plans.map(entry => read_plan(unfenced, entry)),

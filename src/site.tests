@@ -64,6 +64,20 @@ test "any other value for weathers is refused by name" {
   expect complaint(`"seed"`, with_weathers(value)).contains("weathers")
 }
 
+fn with_extra_brush(value: Str) -> Text { `"extra_brush": ` + value + `, "seed"` }
+
+test "there's no extra brush unless the file gives some, which isn't added to the brush" {
+  expect parse(small).extra_brush == 0
+  cells: u64 = each(0, 8, u64.max_value())
+  site = parse(small.replace(`"seed"`, with_extra_brush("{cells}")))
+  expect site.extra_brush == cells and site.brush == 5
+}
+
+test "any other value for extra_brush is refused by name" {
+  value = each("-1", "2.5", `"2"`, "null", "true", "[2]", `{}`, "18446744073709551616")
+  expect complaint(`"seed"`, with_extra_brush(value)).contains("extra_brush")
+}
+
 test "the weathers' seeds go on from 0 after the largest" {
   site = parse(small.replace(`"seed": 7`, `"seed": 18446744073709551614`))
   expect List.filled_by(4, at => site.seed_of(at))
