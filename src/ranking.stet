@@ -1,5 +1,6 @@
-// Puts the plans in order, and picks the one to recommend.
+// Puts the plans in order, and picks the one to recommend and any that's worth more brush.
 import ./burial
+import ./site { Site }
 import ./study { Study }
 import ./verdict { Objection, is_allowed, is_founded, slabs_on_fields, slabs_under }
 
@@ -7,7 +8,11 @@ import ./verdict { Objection, is_allowed, is_founded, slabs_on_fields, slabs_und
 // has the same number of those, so the sums compare just as the exact averages do.
 pub data Entry { plan: Size, sand_on_fields: Int, brush: Size, objections: List<Objection> }
 
-pub data Ranking { entries: List<Entry>, unfenced_sand: Int, recommended: Size? }
+// Fetching `brush` more cells would let `plan` be built. That keeps `sand_saved` more off the
+// fields than the recommended plan does, or than no fences if there's none.
+pub data Trip { plan: Size, brush: Size, sand_saved: Int }
+
+pub data Ranking { entries: List<Entry>, unfenced_sand: Int, recommended: Size?, trip: Trip? }
 
 spec fn sand_under(study: Study, plan: Size) -> Int {
   study.weathers.sum(weather => slabs_under(study.site, weather, plan))
@@ -95,7 +100,14 @@ pub fn rank(study: Study) -> Ranking uses nothing {
     .filled_by(study.site.plans.size, plan => judge(study, plan))
     .sorted_by(entry => (not entry.objections.is_empty(), entry.sand_on_fields, entry.brush))
   unfenced_sand = total_sand(study, none)
-  Ranking { recommended: recommend(entries, unfenced_sand), entries, unfenced_sand }
+  recommended = recommend(entries, unfenced_sand)
+  sand_to_beat = if recommended is none { unfenced_sand } else { entries[0].sand_on_fields }
+  Ranking {
+    trip: best_trip(study.site, entries, sand_to_beat),
+    recommended,
+    entries,
+    unfenced_sand,
+  }
 }
 
 fn judge(study: Study, plan: Size) -> Entry {
@@ -118,4 +130,19 @@ pub fn total_sand(study: Study, plan: Size?) -> Int {
 fn recommend(ranked: [Entry], unfenced_sand: Int) -> Size? {
   best = try ranked.first()
   if best.objections.is_empty() and best.sand_on_fields < unfenced_sand { best.plan } else { none }
+}
+
+// More brush only mends a lack of brush, so a plan with any other objection is passed over.
+fn best_trip(site: Site, ranked: [Entry], sand_to_beat: Int) -> Trip? {
+  best = try ranked.first_where(
+    entry => 0 < entry.brush - site.brush <= site.extra_brush
+      and entry.objections.all(objection => objection is :needs_more_brush)
+  )
+  if best.sand_on_fields >= sand_to_beat { return none }
+
+  Trip {
+    plan: best.plan,
+    brush: best.brush - site.brush,
+    sand_saved: sand_to_beat - best.sand_on_fields,
+  }
 }

@@ -8,12 +8,13 @@ const hook = `{"from": [0, 0], "to": [9, 0]}, ` + half_hook
 // A fence in the downwind corner, which can't reach the field.
 const stub = `{"from": [0, 9], "to": [0, 9]}`
 
-fn ranked(plans: [Str], places: Str = "", brush: Size = 99) -> Ranking {
+fn ranked(plans: [Str], places: Str = "", brush: Size = 99, extra: u64 = 0) -> Ranking {
   entries = List.filled_by(plans.size, at => "\{\"name\": \"{at}\", \"fences\": [{plans[at]}]}")
   bare = List.filled(10, List.filled(10, 0))
   source = """
     \{"columns": 10, "rows": 10, "terrain": \{"surveyed": {bare}}, "seed": 1, "seasons": 1,
-    "brush": {brush}, "fields": [\{"name": "Millet", "from": [2, 2], "to": [7, 7]}],
+    "brush": {brush}, "extra_brush": {extra},
+    "fields": [\{"name": "Millet", "from": [2, 2], "to": [7, 7]}],
     "places": [{places}], "plans": [{entries.join(", ")}]}
     """
   rank(study.run(site.parse(source)))
@@ -47,6 +48,42 @@ test "a tie goes to less brush, and then to the earlier plan" {
   ranking = ranked(["{half_hook}, {stub}", half_hook, half_hook])
   expect ranking.entries[0].sand_on_fields == ranking.entries[2].sand_on_fields
   expect ranking.order() == [1, 2, 0] and ranking.recommended == 1
+}
+
+fn Ranking.sand(self, plan: Size) -> Int {
+  @entries.first_where(entry => entry.plan == plan)?.sand_on_fields else panic("it's ranked")
+}
+
+test "a trip fetches just what a better plan lacks, if there's that much" {
+  ranking = ranked([half_hook, hook], brush: 10, extra: each(9, 10, u64.max_value()))
+  expect ranking.trip == Trip { plan: 1, brush: 9, sand_saved: ranking.sand(0) - ranking.sand(1) }
+  expect ranked([half_hook, hook], brush: 10, extra: each(0, 8)).trip is none
+}
+
+test "it's for the best plan that's in reach, and has to beat no fences if none is recommended" {
+  (extra, plan, brush) = each((10, 1, 10), (18, 1, 10), (19, 0, 19))
+  ranking = ranked([hook, half_hook, ""], brush: 0, extra: u64(extra))
+  expect ranking.recommended is none
+  expect ranking.trip
+    == Trip { plan, brush, sand_saved: ranking.unfenced_sand - ranking.sand(plan) }
+}
+
+test "there's no trip for a plan that only does as well, or that there's brush for" {
+  expect ranked([half_hook, "{half_hook}, {stub}"], brush: 10, extra: 9).trip is none
+  expect ranked([stub], brush: 0, extra: 9).trip is none
+  expect ranked([half_hook, hook], brush: 19, extra: 9).trip is none
+}
+
+test "a tie for the trip goes to less brush, and then to the earlier plan" {
+  expect ranked(["{half_hook}, {stub}", half_hook, half_hook], brush: 0, extra: 99).trip?.plan == 1
+}
+
+test "a plan that harms a well is passed over for the trip, and the next best is taken" {
+  // The hook buries the first of these. It only runs a fence over the second.
+  well =
+    each(`{"name": "Well", "from": [1, 0]}`, `{"name": "Well", "from": [1, 0], "buried_at": 99}`)
+  expect ranked([hook, half_hook], places: well, brush: 0, extra: 99).trip?.plan == 1
+  expect ranked([hook, half_hook], places: well, brush: 10, extra: 99).trip is none
 }
 
 test "a fence on a ridge that slumps doesn't win by sheltering a field from far away" {
