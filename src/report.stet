@@ -2,7 +2,7 @@
 import unicode
 import ./burial { FieldBurials, PlaceBurials }
 import ./excess
-import ./ranking { Entry, Ranking, total_sand }
+import ./ranking { Entry, Ranking, Trip, total_sand }
 import ./site { Field, Place, Site, WeatherCount, unfenced_name }
 import ./study { Study }
 import ./verdict { Objection }
@@ -121,9 +121,13 @@ fn budget_row(study: Study, name: Str, plan: Size?) -> List<Text> {
   [name, "{at_first}", "{blown_in}", "{blown_out}", "{at_end}"]
 }
 
-// The recommendation, and then a sentence for each objection to a plan.
+// The recommendation, any trip for more brush, and then a sentence for each objection to a plan.
 pub fn conclusions(study: Study, ranking: Ranking) -> List<Text> {
   var sentences: List<Text> = [recommendation(study, ranking)]
+  if ranking.trip is some(trip) {
+    sentences.push(fetching(study.site, trip, ranking.recommended))
+  }
+
   for entry in ranking.entries {
     name = study.site.plans[entry.plan].name
     for objection in entry.objections {
@@ -142,6 +146,14 @@ fn recommendation(study: Study, ranking: Ranking) -> Text {
   } else {
     "No plan is recommended, as every one is ruled out."
   }
+}
+
+fn fetching(site: Site, trip: Trip, recommended: Size?) -> Text {
+  cells = if trip.brush == 1 { "cell" } else { "cells" }
+  rival = if recommended is some(plan) { site.plans[plan].name } else { "no fences" }
+  ending = if site.weathers == 1 { "" } else { ", on average" }
+  "Fetch {trip.brush} more {cells} of brush and build {site.plans[trip.plan].name}, to keep "
+    + "{average(trip.sand_saved, site.weathers)} m³ more off the fields than {rival}{ending}."
 }
 
 fn describe(study: Study, entry: Entry, objection: Objection) -> Text {
