@@ -1,6 +1,7 @@
 import ./grid { Point }
 import ./land { Land }
 import ./old_model { OldModel }
+import ./page
 import ./trial { Crossings, Difference, Mismatch, Trial }
 
 // The land is bare, so its sand blows in from the north and east. There's brush for one side.
@@ -245,6 +246,69 @@ test "an average's halves go away from zero, and it's never -0.0" {
   for weathers in 2..=100 {
     for sum in -200..=200 { expect average(sum, weathers) == in_tenths(sum, weathers) }
   }
+}
+
+type Few = Int where 1 <= it <= 3
+type Row = Int where 0 <= it <= 4
+
+// Walls that run from the east edge to a column, across the wind. Some bury or cross the well, and
+// some bury a field.
+data Walls { seed: u64, weathers: Few, buried_at: Depth, ends: [(Column, Row); 4] }
+
+fn Walls.study(self, brush: Int, extra_brush: Int?) -> Study {
+  plans = List.filled_by(4, at => {
+    (x, y) = @ends[at]
+    "\{\"name\": \"Wall {at}\", \"fences\": [\{\"from\": [{x}, {y}], \"to\": [9, {y}]}]}"
+  })
+
+  extra = extra_brush.map(cells => "\"extra_brush\": {cells},") else ""
+  study.run(site.parse("""
+    \{"columns": 10, "rows": 8, "terrain": \{"invented": 87}, "seed": {@seed},
+    "weathers": {@weathers}, "seasons": 2, "brush": {brush}, {extra}
+    "fields": [\{"name": "West", "from": [0, 4], "to": [3, 7]},
+      \{"name": "East", "from": [6, 4], "to": [8, 5]}],
+    "places": [\{"name": "the well", "from": [4, 2], "buried_at": {@buried_at}}],
+    "plans": [{plans.join(", ")}]}
+    """))
+}
+
+// What a manager would do by hand: run the site again as if the brush had been fetched, and see
+// whether another plan is recommended.
+fn Walls.fetch_line(self, brush: Int, extra_brush: Int) -> Text? {
+  results = @study(brush, none)
+  now = ranking.rank(results).recommended
+  best = try ranking.rank(@study(brush + extra_brush, none)).recommended
+  if now == best { return none }
+
+  lacking = 10 - @ends[best].0 - brush
+  expect 1 <= lacking <= extra_brush
+  gain = total_sand(results, now) - total_sand(results, best)
+  start = "Fetch {lacking.with_noun("more cell")} of brush and build Wall {best}, to keep"
+  than = "m³ more off the fields than {now.map(plan => "Wall {plan}") else "no fences"}"
+  if @weathers == 1 { return "{start} {gain} {than}." }
+  "{start} {in_tenths(gain, @weathers)} {than}, on average."
+}
+
+fn report_and_page(results: Study) -> (Text, Text) {
+  ranked = ranking.rank(results)
+  (text(results, ranked), page.html(results, ranked).text())
+}
+
+test "extra_brush only adds a line, for the plan that would be recommended with that much more" (
+  walls: Walls,
+  brush: Column,
+  extra_brush: Column,
+) {
+  results = walls.study(brush, none)
+  var (printed, saved) = report_and_page(results)
+  if walls.fetch_line(brush, extra_brush) is some(line) {
+    before = recommendation(results, ranking.rank(results))
+    printed = printed.replace("{before}\n", "{before}\n{line}\n")
+    saved = saved.replace("<p>{before}</p>", "<p>{before}</p><p>{line}</p>")
+    expect printed.contains(line) and saved.contains(line)
+  }
+
+  expect report_and_page(walls.study(brush, extra_brush)) == (printed, saved)
 }
 
 fn parting_in_season_6(plan: Str?, difference: Difference) -> Text {
