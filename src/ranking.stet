@@ -2,7 +2,7 @@
 import ./burial
 import ./site { Site }
 import ./study { Study }
-import ./verdict { Objection, is_allowed, is_founded, slabs_on_fields, slabs_under }
+import ./verdict { Objection, is_allowed, is_founded, is_safe, slabs_on_fields, slabs_under }
 
 // `plan` is the plan's position in the site file. Sand is added up over the weathers. Every plan
 // has the same number of those, so the sums compare just as the exact averages do.
@@ -28,10 +28,57 @@ spec fn is_worth_building(study: Study, plan: Size) -> Bool {
   may_build(study, plan) and sand_under(study, plan) < sand_with_no_fences(study)
 }
 
+// Whichever of the file's weathers comes, the plan leaves every place and every field unburied. In
+// the land that the site file gives it, no fence stands on any cell of a marked place.
+spec fn harms_nothing(study: Study, plan: Size) -> Bool {
+  study.site.plans.get(plan)?.land is some(land)
+    and (every at in 0..study.site.weathers {
+      study.weathers.get(at) is some(weather)
+        and weather.fenced.get(plan) is some(trial)
+        and (trial.land, trial.seed) == (land, study.site.seed_of(at))
+        and (every place in study.site.places { burial.spares_place(place, trial) })
+        and (every field in study.site.fields {
+          burial.spares_field(field, trial, weather.unfenced)
+        })
+    })
+    and every place in study.site.places {
+      every cell in place.cells { land.fences.get(cell) == false }
+    }
+}
+
+spec fn brush_lacking(study: Study, plan: Size) -> Int {
+  fences = study.site.plans.get(plan)?.land.fences else return 0
+  fences.count(has_fence => has_fence) - study.site.brush
+}
+
+spec fn may_fetch_for(study: Study, plan: Size) -> Bool {
+  is_safe(study.site, study.weathers, plan)
+    and 1 <= brush_lacking(study, plan) <= study.site.extra_brush
+}
+
+spec fn sand_saved_by(study: Study, plan: Size, recommended: Size?) -> Int {
+  without = if recommended is some(at) { sand_under(study, at) } else { sand_with_no_fences(study) }
+  without - sand_under(study, plan)
+}
+
+spec fn is_no_worse(study: Study, a: Size, b: Size) -> Bool {
+  if sand_under(study, a) != sand_under(study, b) {
+    return sand_under(study, a) < sand_under(study, b)
+  }
+
+  if brush_lacking(study, a) != brush_lacking(study, b) {
+    return brush_lacking(study, a) < brush_lacking(study, b)
+  }
+
+  a <= b
+}
+
 spec fn is_true_to(study: Study, entry: Entry) -> Bool {
   entry.plan < study.site.plans.size
     and entry.sand_on_fields == sand_under(study, entry.plan)
     and entry.objections.is_empty() == may_build(study, entry.plan)
+    and entry.objections.all(objection => objection is :needs_more_brush)
+      == is_safe(study.site, study.weathers, entry.plan)
     and entry.brush == study.site.plans[entry.plan].land.fences.count(has_fence => has_fence)
     and every objection: Objection {
       entry.objections.has(objection)
@@ -72,28 +119,40 @@ pub fn rank(study: Study) -> Ranking uses nothing {
     }
   }
 
-  // Whichever of the file's weathers comes, that plan leaves every place and every field unburied.
-  claim if result.recommended is some(best) {
-    every at in 0..study.site.weathers {
-      (weather, trial) = (study.weathers[at], study.weathers[at].fenced[best])
-      (trial.land, trial.seed) == (study.site.plans[best].land, study.site.seed_of(at))
-        and (every place in study.site.places { burial.spares_place(place, trial) })
-        and (every field in study.site.fields {
-          burial.spares_field(field, trial, weather.unfenced)
-        })
-    }
-  }
-
-  // In the land that the site file gives that plan, no fence stands on any cell of a marked place.
-  claim if result.recommended is some(best) {
-    every place in study.site.places {
-      every cell in place.cells { not study.site.plans[best].land.fences[cell] }
-    }
-  }
+  claim if result.recommended is some(best) { harms_nothing(study, best) }
 
   // If any plan is worth building, one is recommended.
   claim if result.recommended is none {
     every plan in 0..study.site.plans.size { not is_worth_building(study, plan) }
+  }
+
+  // A trip is for the best safe plan that's in reach, and there's one if any of those saves sand.
+  claim if result.trip is some(trip) {
+    may_fetch_for(study, trip.plan)
+      and trip.sand_saved == sand_saved_by(study, trip.plan, result.recommended)
+      and trip.sand_saved > 0
+      and every other in 0..study.site.plans.size {
+        if may_fetch_for(study, other) { is_no_worse(study, trip.plan, other) }
+      }
+  }
+
+  claim if result.trip is none {
+    every plan in 0..study.site.plans.size {
+      if may_fetch_for(study, plan) { sand_saved_by(study, plan, result.recommended) <= 0 }
+    }
+  }
+
+  // Whoever makes the trip can fetch that much, and then has just enough for the plan. It harms
+  // nothing, and leaves less sand on the fields than anything that they could have built without.
+  claim if result.trip is some(trip) {
+    fences = study.site.plans[trip.plan].land.fences
+    trip.brush <= study.site.extra_brush
+      and study.site.brush + trip.brush == fences.count(has_fence => has_fence)
+      and harms_nothing(study, trip.plan)
+      and sand_under(study, trip.plan) < sand_with_no_fences(study)
+      and every other in 0..study.site.plans.size {
+        if may_build(study, other) { sand_under(study, trip.plan) < sand_under(study, other) }
+      }
   }
 
   entries = List
@@ -133,11 +192,12 @@ fn recommend(ranked: [Entry], unfenced_sand: Int) -> Size? {
 }
 
 // More brush only mends a lack of brush, so a plan with any other objection is passed over.
-fn best_trip(site: Site, ranked: [Entry], sand_to_beat: Int) -> Trip? {
-  best = try ranked.first_where(
+fn best_trip(site: Site, entries: [Entry], sand_to_beat: Int) -> Trip? {
+  in_reach = entries.filter(
     entry => 0 < entry.brush - site.brush <= site.extra_brush
       and entry.objections.all(objection => objection is :needs_more_brush)
   )
+  best = try in_reach.min_by(entry => (entry.sand_on_fields, entry.brush, entry.plan))
   if best.sand_on_fields >= sand_to_beat { return none }
 
   Trip {

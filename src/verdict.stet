@@ -32,11 +32,16 @@ spec fn keeps_clear_of(place: Place, land: Land) -> Bool {
   every cell in place.cells { land.fences.get(cell) == false }
 }
 
+pub spec fn is_safe(site: Site, weathers: [Weather], plan: Size) -> Bool {
+  site.plans.get(plan)?.land is some(land)
+    and (every place in site.places { keeps_clear_of(place, land) })
+    and (every weather in weathers { buries_nothing(site, weather, plan) })
+}
+
 pub spec fn is_allowed(site: Site, weathers: [Weather], plan: Size) -> Bool {
   site.plans.get(plan)?.land is some(land)
     and land.fences.count(has_fence => has_fence) <= site.brush
-    and (every place in site.places { keeps_clear_of(place, land) })
-    and (every weather in weathers { buries_nothing(site, weather, plan) })
+    and is_safe(site, weathers, plan)
 }
 
 pub spec fn is_founded(objection: Objection, site: Site, weathers: [Weather], plan: Size) -> Bool {
@@ -93,6 +98,7 @@ fn is_fenced_over(place: Place, land: Land) -> Bool {
 pub fn objections(site: Site, weathers: [Weather], plan: Size) -> List<Objection> {
   proved require every weather in weathers { has_worst(weather, plan, site.fields) }
   claim result.is_empty() == is_allowed(site, weathers, plan)
+  claim result.all(objection => objection is :needs_more_brush) == is_safe(site, weathers, plan)
 
   // Every reason that's given is true, and no true one is left out.
   claim every objection: Objection {
