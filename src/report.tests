@@ -294,11 +294,7 @@ fn report_and_page(results: Study) -> (Text, Text) {
   (text(results, ranked), page.html(results, ranked).text())
 }
 
-test "extra_brush only adds a line, for the plan that would be recommended with that much more" (
-  walls: Walls,
-  brush: Column,
-  extra_brush: Column,
-) {
+fn expect_only_the_fetch_line(walls: Walls, brush: Int, extra_brush: Int) {
   results = walls.study(brush, none)
   var (printed, saved) = report_and_page(results)
   if walls.fetch_line(brush, extra_brush) is some(line) {
@@ -309,6 +305,31 @@ test "extra_brush only adds a line, for the plan that would be recommended with 
   }
 
   expect report_and_page(walls.study(brush, extra_brush)) == (printed, saved)
+}
+
+test "extra_brush only adds a line, for the plan that would be recommended with that much more" (
+  walls: Walls,
+  brush: Column,
+  extra_brush: Column,
+) {
+  expect_only_the_fetch_line(walls, brush, extra_brush)
+}
+
+test "so it does for any amounts, where the best walls bury or cross the well" {
+  ends: [(Column, Row); 4] = [(0, 1), (0, 2), (0, 0), (5, 0)]
+  walls = Walls { seed: 1, weathers: each(1, 2), buried_at: 3, ends }
+  expect_only_the_fetch_line(walls, each(0, 4, 5, 9, 10), each(0, 1, 5, 10))
+}
+
+test "no brush is fetched for a plan that buries one field, though it keeps more off in all" {
+  ends: [(Column, Row); 4] = [(0, 4), (9, 0), (9, 0), (9, 0)]
+  results = Walls { seed: 1, weathers: 1, buried_at: 6, ends }.study(1, 9)
+  ranked = ranking.rank(results)
+  expect total_sand(results, 0) < total_sand(results, ranked.recommended)
+  expect conclusions(results, ranked)[1..] == [
+    "Ruled out: Wall 0 buries East, with 5 m³ more than no fences after season 2.",
+    "Ruled out: Wall 0 needs 10 cells of brush, and there's enough for 1.",
+  ]
 }
 
 fn parting_in_season_6(plan: Str?, difference: Difference) -> Text {
