@@ -85,6 +85,26 @@ place or a field or, if there's none, the one in which it kept off least.
 still bury a well in the one that comes. Field's edge buries nothing in these 20, but it buries a
 place or a field with 5 of the seeds from 1 to 100.
 
+## Fetching more brush
+If you could fetch more brush from farther away, give how many cells as `extra_brush`:
+
+    "brush": 36,
+    "extra_brush": 10,
+
+The example's report and page then have one more line:
+
+    Recommended: North wall.
+    Fetch 8 more cells of brush and build Great wall, to keep 31 m³ more off the fields than North wall.
+    Ruled out: Great wall needs 44 cells of brush, and there's enough for 36.
+
+It names the plan that keeps the most sand off, of those that lack from 1 to `extra_brush` cells. A
+tie goes to less brush, and then to the first in the file. **A plan that's ruled out for anything
+else, such as burying a well, is passed over.** There's no line unless the plan beats the recommended
+one, or no fences if none is recommended. With several weathers, it has the difference of the exact
+averages, rounded as in the table, which can be 0.0.
+
+The ranks, the recommendation, the "Ruled out" lines and the maps still go by `brush` alone.
+
 ## The site file
 It's JSON, like [examples/village.json](examples/village.json). A cell is 2 m square, and sand is
 counted in slabs that are 25 cm thick, so a slab is a cubic meter. A point `[x, y]` is x cells east
@@ -98,6 +118,7 @@ and y cells south of the north-west corner, which is `[0, 0]`.
 | `weathers` | How many weathers to run, from 1 to 100, or 1 if it's left out. Their seeds are `seed`, `seed` + 1 and so on, with 0 after the largest, 18446744073709551615. Run many before you build, since a close ranking, or a well that's nearly buried, can go the other way. |
 | `seasons` | How many to run. A year has four, and starts with the harmattan. |
 | `brush` | How many cells of fence there's brush for. |
+| `extra_brush` | How many more cells could be fetched. It's a whole number from 0 to 18446744073709551615, or 0 if it's left out. |
 | `fields` | Rectangles that don't overlap, each with a `name` and the corners `from` and `to`. |
 | `places` | Wells and other marked places, which may be `[]`. Each has a `name`, a point `from`, and `to` if it's a rectangle. It's buried once any of its cells gains `buried_at` slabs, or 3 if that's left out. |
 | `plans` | Each has a `name` and `fences`, which are straight lines with the ends `from` and `to`. |
@@ -165,6 +186,16 @@ a run ends. All of the Rust code is only tested, and so are the physics' chances
 - Proved: the ranking has every plan once, in order, with every reason for ruling it out and no
   false one.
 - Only tested: the order of a plan's reasons, and that none is given twice.
+
+**Fetching more brush**
+- Proved: the brush that's chosen to fetch is exactly what its plan lacks, and is from 1 to
+  `extra_brush` cells.
+- Proved: that plan has no fence on a marked place, and buries no marked place and no field in any
+  of the weathers. It's the best such plan in reach, with ties as above, and one is chosen exactly
+  when it beats the recommended plan, or no fences if there's none. Its gain is the exact difference.
+- Proved: the ranks, the reasons and the recommendation go by `brush` alone.
+- Only tested: the line's words and rounding, and that `extra_brush` changes nothing else in the
+  report or the page. On generated sites, both are compared byte for byte with a run without it.
 
 **Wind and luck**
 - Proved: a season's wind is refused unless it has at most 123 storms, each of 0 to 60 m/s from one
