@@ -17,6 +17,7 @@ Building needs Stet, cargo 1.85 or later, and cc. Keep the folder dunes.foreign 
 
 The maps' name must end in `.html` or `.htm`, in any mix of case, and they replace any older file of
 that name. It can't be the site file, or a symbolic link, which would lead to a file of another name.
+That's only checked as the run begins, so save the maps in a folder that nobody else can change.
 
 Open tmp/maps.html in a browser for the maps. The printed report includes:
 
@@ -139,8 +140,9 @@ Each random choice is a hash of the seed, the season, the storm and the cell. So
 the same choices without sharing a generator, and every plan has the same weathers and luck.
 
 ## What's proved, and what isn't
-The proofs hold for every input, of the calls that return. They don't rule out a crash, or show that
-a run ends. All of the Rust code is only tested, and so are the physics' chances, shadows and slopes.
+What's proved holds for every site file, but the proofs don't rule out a crash, or show that a run
+ends. They cover what the program works out. **How that's put into the report, the maps and the error
+messages is only tested.** So is all of the Rust code.
 
 **Sand**
 - Proved: after each season, the sand on the map is what it began with, plus what's counted as blown
@@ -148,18 +150,17 @@ a run ends. All of the Rust code is only tested, and so are the physics' chances
   wind. One that's counted out flew over every cell on its way to an edge, and none caught it.
   Slumping only moves a slab to a cell that shares a side with its own.
 - Proved: a fence sticks 1.5 m out of the sand, less whatever its cell has gained, until it's buried.
-- Only tested: which way each compass point blows, which cells lift or catch a slab, and the shadow
-  that a fence casts.
+- Only tested: which way each compass point blows, which cells lift or catch a slab, the shadows
+  that dunes and fences cast, and when sand slumps.
 
 **The two models**
 - Proved: nothing is ranked, reported or saved unless each plan, and the land with no fences, ran
   every season of every weather, and each season's heights and edge counts equaled the Rust model's
   answer.
-- Proved: the mismatch that's found is real, and is the first, by season, then by weather, then by
-  plan, and then row by row. It holds that season, that weather's seed, that plan's name and each
-  model's own numbers.
+- Proved: if the models part, the run stops at the first real difference: by season, then weather,
+  then plan, and then row by row. It records the right season, seed, plan and cell, and each model's
+  own numbers.
 - Checked on every run, and tested on generated land: that the models do agree.
-- Only tested: putting a mismatch into words, and the seed in a message about impossible wind.
 
 **The site**
 - Proved: the site has the file's numbers, terrain, fields, places and plans. A field or a place has
@@ -168,39 +169,44 @@ a run ends. All of the Rust code is only tested, and so are the physics' chances
   fence joins its ends with no gap, in as few cells as that takes.
 - Only tested: decoding the JSON, which files are accepted or refused, and that a fence is straight.
 
+**What counts as buried**
+- Proved: a marked place is buried if, after any storm, one of its cells holds at least `buried_at`
+  slabs more than it did at first.
+- Proved: a field is buried if, at the end of any season, its sand is on average at least 5 cm deeper
+  than with no fences, in the same season and weather. So a recommended plan may still put a deep
+  drift on part of a field, or cover it for part of a season.
+
 **The ranking**
-- Proved: the plan that's chosen to recommend is within the brush, has no fence on a marked place,
-  and buries no marked place and no field in any of the weathers. No other such plan leaves less sand
-  on the fields on average, and one is chosen if any beats no fences on average.
-- Proved: a marked place is judged by exactly the most sand that each of its cells held, at first or
-  after any storm.
-- Proved: a field is buried if, after any season, it holds 5 cm or more of sand, on average, above
-  what it holds with no fences after that season of that weather. The reason has the greatest such
-  excess, and the earliest weather and then season that had it. A recommended plan may still put a
-  deep drift on part of a field.
-- Proved: a reason counts exactly the weathers that bury its place or field. For a place, it has the
-  first of them, and how many of them bury it with no fences too.
-- Proved: the weather that's picked as a plan's worst is the first that buries anything, or else the
-  first in which it kept off least. That the third map shows that weather is only tested.
-- All of that is for the site file's weathers. In another, the same plan may bury a well.
+
+A plan is *safe* if it has no fence on a marked place, and buries no marked place and no field. **That
+only covers the weathers and seasons that were run.** Over 8 seasons, the example recommends Close
+hook, which buries the well in the ninth.
+- Proved: the recommended plan is safe, and there's enough brush for it. No other such plan leaves
+  less sand on the fields at the end, averaged over the weathers. One is recommended exactly when
+  such a plan beats no fences.
 - Proved: the ranking has every plan once, in order, with every reason for ruling it out and no
   false one.
+- Proved: the reason for a burial counts exactly the weathers in which it happens. For a place, it has
+  the first of them, and how many of them bury it with no fences too. For a field, it has the most
+  sand that the plan added, and the earliest weather and then season with that much.
+- Proved: the weather that's picked as a plan's worst is the first that buries anything, or else the
+  first in which it kept off least.
 - Only tested: the order of a plan's reasons, and that none is given twice.
 
 **Fetching more brush**
-- Proved: the brush that's chosen to fetch is exactly what its plan lacks, and is from 1 to
-  `extra_brush` cells.
-- Proved: that plan has no fence on a marked place, and buries no marked place and no field in any
-  of the weathers. It's the best such plan in reach, with ties as above, and one is chosen exactly
-  when it beats the recommended plan, or no fences if there's none. Its gain is the exact difference.
-- Proved: the ranks, the reasons and the recommendation go by `brush` alone.
-- Only tested: the line's words and rounding, and that `extra_brush` changes nothing else in the
-  report or the page. On generated sites, both are compared byte for byte with a run without it.
+- Proved: the brush to fetch is exactly what its plan lacks, and is from 1 to `extra_brush` cells.
+- Proved: that plan is the best safe one that lacks from 1 to `extra_brush` cells. A tie goes to less
+  brush, and then to the first in the file. It's chosen exactly when it beats the recommended plan,
+  or no fences if none is recommended, and its gain is the exact difference.
+- Proved: `extra_brush` plays no part in ranking the plans, ruling them out or recommending one.
+- Only tested: that the "Fetch" line is all that it changes in the report and the page. On generated
+  sites, both are compared byte for byte with a run without it.
 
 **Wind and luck**
-- Proved: a season's wind is refused unless it has at most 123 storms, each of 0 to 60 m/s from one
-  of the eight compass points. Only wind that passed moves sand. Each of its storms blows once,
-  unchanged and in order, with the same dice for every plan.
+- Proved: the check on a season's wind passes exactly when it has at most 123 storms, each of 0 to
+  60 m/s from one of the eight compass points.
+- Proved: no storm of another speed or direction moves sand in the new model. Each of a season's
+  storms blows once, unchanged and in order, with the same luck for every plan.
 - Proved: there are as many weathers as the file asks for, with the seeds that follow from its own.
   In each, every plan starts from the site's terrain and runs with that weather's seed.
 - Only tested: that a weather's sand equals that of a separate run with its seed.
@@ -209,13 +215,12 @@ a run ends. All of the Rust code is only tested, and so are the physics' chances
 
 **The report and the maps**
 - Proved: they're made from the ranking of the site file that was named.
-- Proved: the only file that's saved is the one named for the maps. That name ends in `.html` or
-  `.htm`, and wasn't a link when the run began.
-- Only tested: that the site file is spared if it has such a name, and that good names are accepted.
-- Only tested: what they show, and the exit codes. The tests read each cell of the maps back through
-  the legend and compare it with the Rust model's sand, and try the report's conclusions on every
-  mix of three plans that help, do nothing or need too much brush. They also follow each number to
-  its outline and its name, and check that none is cut off or covered. That goes by the SVG's
-  coordinates and a wide font, and not by a browser.
-- Only tested: the tables' averages, rounding, sums, "At least" and "Burials". On generated sites,
-  they and the reasons are compared with a tally of a separate run for each seed.
+- Proved: nothing is saved but the maps, under the name that you gave. That name ends in `.html` or
+  `.htm`, and wasn't a link when it was checked. **If it becomes a link during the run, the file that
+  it leads to is overwritten,** even the site file. That's an open bug, in [REVIEWS.md](REVIEWS.md).
+- Only tested: that the site file is refused as a name for the maps, and that good names are accepted.
+- Only tested: the exit codes, and the report's sentences, numbers and rounding. On generated sites,
+  the tables and the reasons are compared with a tally of a separate run for each seed.
+- Only tested: what the maps show, and which weather each is of. The tests compare each cell with the
+  Rust model's sand, follow each number to its outline and its name, and check that none is cut off or
+  covered. They go by the drawing's coordinates, and don't use a browser.
