@@ -61,3 +61,71 @@ There's then no ranking, and the older maps are kept.
   9 plans in 20 weathers (83 s and 368 MB).
 
 The page was read as text, and wasn't seen in a browser.
+
+## 2027-01-06, a second review, of 26902ed
+It looked where the first didn't, and found two more bugs. Neither changes a rank, a recommendation
+or a sand count. The first review's bug with links is still there, and is the only one that loses a
+file. "The example" is examples/village.json.
+
+### Bug 1: with Arabic names, the printed table shows one field's sand under another's name
+
+    stet build
+    sed -e "s/Amina's millet/أمينة/" \
+        -e "s/Issa's millet/عيسى/" examples/village.json > tmp/site.json
+    tmp/main tmp/site.json tmp/maps.html
+
+Those are "Amina" and "Issa". Read the report in a terminal or an editor that lays Arabic out from
+right to left.
+
+- **Right answer:** North wall has 10 under Amina and 49 under Issa, as it does with the English
+  names. The program accepts Arabic names, and the maps' key is written to allow for them.
+- **What it did:** the two headings change places and the numbers don't, so it reads as 49 for Amina
+  and 10 for Issa, and so on in every row. The table still lines up, so nothing looks wrong.
+- An Arabic name for a plan turns its whole row around, in both tables. Call North wall
+  "السور الشمالي", and its row reads 96, 59, 49, 10, 23, 1 and then the name, under the usual headings.
+
+The bytes are in the right order, so a comparison of text doesn't show this. I saw it by drawing the
+report with Pango, and checked the headings' order with FriBidi. The page's HTML has each name in a
+cell of its own, in the right order.
+
+### Bug 2: a slip in the maps' folder costs the whole run
+
+    sed -e 's/"columns": 48/"columns": 256/; s/"rows": 32/"rows": 256/' \
+        -e 's/"seasons"/"weathers": 20, &/' examples/village.json > tmp/site.json
+    tmp/main tmp/site.json tpm/maps.html      # There's no folder tpm.
+
+- **Right answer:** say at once that there's no such folder, as other bad names for the maps are
+  refused before any sand is moved. The folder was missing from the start.
+- **What it did:** it worked for 3 minutes 37 seconds, said "the maps weren't saved", and exited with
+  3. It printed no report, so it all has to be run again. A maps' name that's itself a folder is also
+  only refused at the end. The exit code is as README.md says, and the fault is the wasted time.
+
+### Gaps that could hurt a user, for the owner to decide
+Each is as README.md or NOTES.md has it.
+
+1. **A well that starts on sand can be swept clear and covered again, and not count as buried.** In
+   the example, move the well to [28, 10], and have one plan, a fence from [8, 8] to [30, 8]. The
+   well starts under 2 slabs, is bare in season 2, and ends under 4, which is 1 m. With no fences it
+   ends bare. The plan is recommended, since that's only 2 more than at first. Should a place be
+   judged by its gain since it was lowest?
+2. **Two plans can have names that differ only in the kind of apostrophe.** In the example, call
+   North wall `Issa's wall` and Close hook `Issa’s wall`. The report has "Recommended: Issa's wall."
+   and "Ruled out: Issa’s wall buries the well." Should those be refused as one name?
+
+Lesser ones: a plan may be called "No fences." with the period, or just U+2800, a blank Braille cell,
+and a field may be called "In all". If two places have the same cells, the later one's blue outline
+covers the earlier one's red, though its number stays red. If the folder main.foreign is missing,
+the message is clear, but the exit code is 2, which README.md gives to a wrong command or site file.
+
+### What was tried, and was right
+- Maps drawn with librsvg and looked at, for the example and on the largest grid. The whole page
+  still hasn't been seen in a browser.
+- 60 seeds in 2 weathers, with the plans shuffled, the places and corners swapped, and each fence
+  given twice, once backwards. The report's lines were the same each time.
+- README.md's three sample reports, and its "5 of the seeds from 1 to 100".
+- Points of the wrong length or type, nulls, 64-bit extremes, and two kinds of terrain at once.
+- Closed standard streams, an empty environment, swapped arguments, and maps' names of 255 bytes or
+  that aren't UTF-8. The program renamed, reached by a link, and found on the PATH.
+- A run paused for 70 s gave the same report and maps. One that was killed left no process or file.
+- 1,000 plans (8 s), 4,000 seasons (21 s, in the same 23 MB as 400), and 8,000 places or 100,000
+  fences on the largest grid (under 1 s each).
