@@ -39,6 +39,24 @@ expect_exit 2 "$PROGRAM" "$here/../examples/village.json" link.html
 expect_text err 'is a link'
 cmp "$here/../examples/village.json" south.json
 
+# Runs the example with this name for the maps, and runs the rest of the arguments as a command
+# meanwhile. The site comes through a pipe, which holds the run up after it has checked that name.
+run_during() {
+  maps=$1
+  shift
+  rm -f pipe.json
+  mkfifo pipe.json
+  "$PROGRAM" pipe.json "$maps" &
+  { "$@"; cat "$here/../examples/village.json"; } > pipe.json
+  wait $!
+}
+
+# A link that's made during the run isn't followed either.
+echo precious > notes.txt
+expect_exit 3 run_during late.html ln -s notes.txt late.html
+expect_text err "the maps weren't saved"
+expect_text notes.txt precious
+
 expect_exit 2 "$PROGRAM" missing maps.html
 expect_text err 'no such file or folder'
 
