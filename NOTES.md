@@ -16,7 +16,7 @@
 5. A wind that makes no sense never moves any sand in the new model.
 6. The same site file always gives the same answer, and every plan faces the same weathers and luck.
 7. A run never changes a file unless I gave its name for the maps, and that name ends in .html or
-   .htm.
+   .htm. If the name is a link, nothing is written through it, however late it appeared.
 8. Each weather gives exactly the sand that its seed gives alone.
 9. The brush that I'm told to fetch is exactly what the plan lacks, and never more than
    `extra_brush`.
@@ -52,6 +52,7 @@
   north-west, in the first run that differs. The weathers are run in order, and in each, no fences is
   run first, then the plans in file order. Impossible wind stops the run at its turn in that order.
 - A run that gives no ranking prints no report, and leaves any older maps file as it was.
+- The maps go in the folder that their name leads to when the run ends, by any links on the way.
 - On every map, it's clear which outline has which name. No name is cut off or written over another,
   and no number hides an outline or a fence.
 - A site needs a field and a plan. A name in the JSON that the format doesn't have is an error.

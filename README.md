@@ -17,7 +17,8 @@ Building needs Stet, cargo 1.85 or later, and cc. Keep the folder dunes.foreign 
 
 The maps' name must end in `.html` or `.htm`, in any mix of case, and they replace any older file of
 that name. It can't be the site file, or a symbolic link, which would lead to a file of another name.
-That's only checked as the run begins, so save the maps in a folder that nobody else can change.
+A link that's made there during the run is never followed: the maps aren't saved or, if it comes just
+as they're being saved, they replace the link itself. Their folder may be reached by a link.
 
 Open tmp/maps.html in a browser for the maps. The printed report includes:
 
@@ -215,9 +216,10 @@ hook, which buries the well in the ninth.
 
 **The report and the maps**
 - Proved: they're made from the ranking of the site file that was named.
-- Proved: nothing is saved but the maps, under the name that you gave. That name ends in `.html` or
-  `.htm`, and wasn't a link when it was checked. **If it becomes a link during the run, the file that
-  it leads to is overwritten,** even the site file. That's an open bug, in [REVIEWS.md](REVIEWS.md).
+- Proved: one function does all of the saving, and it's given nothing but the maps and the name that
+  you gave. That name ends in `.html` or `.htm`, and wasn't a link when it was checked.
+- Only tested: that it then changes no file of another name, even if yours has become a link. The test
+  makes a link before each of a run's file operations in turn.
 - Only tested: that the site file is refused as a name for the maps, and that good names are accepted.
 - Only tested: the exit codes, and the report's sentences, numbers and rounding. On generated sites,
   the tables and the reasons are compared with a tally of a separate run for each seed.

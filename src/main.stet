@@ -18,10 +18,11 @@ import ./wind
 claim before ranking.rank(_) { Trial.next_season never failed }
 
 // The only file that's ever changed is the one named for the maps. That's a web page's name, and
-// not a link, which could lead to a file of any name.
-claim never uses files except [files.read, io.save]
+// wasn't a link when it was checked. Nothing is written by a call that would follow a later one.
+claim never uses files except [files.read, save_no_follow]
+claim never uses files except [files.read, file_details.with_parent, io.Folder.save]
 
-claim before io.save(path, _) {
+claim before save_no_follow(path, _) {
   (any cli.read<Options>(_, _, _, _, _) returned options { path == options.maps.path() })
     and is_page_name(path.bytes)
     and last file_details.metadata(path, false) returned found
@@ -110,6 +111,15 @@ fn check_maps_name(options: Options) {
   }
 }
 
+// `io.save` would write through a link, which may appear at any time. A Folder follows none.
+fn save_no_follow(path: Path, bytes: [u8]) {
+  claim before file_details.with_parent(opened, _) { opened == path }
+  claim before io.Folder.save(_, _, saved) { saved == bytes }
+  claim if succeeds { io.Folder.save returned _ }
+
+  file_details.with_parent(path, (folder, name) => folder.save(name, bytes))
+}
+
 spec fn is_this_run(results: Study, ranked: ranking.Ranking) -> Bool {
   last study.run returned studied
     and studied == results
@@ -128,17 +138,17 @@ fn run(options: Options) {
   claim before report.text(results, ranked) { is_this_run(results, ranked) }
   claim before page.html(results, ranked) { is_this_run(results, ranked) }
   claim before io.write_stdout(bytes) { last report.text returned text and bytes == text.bytes }
-  claim before io.save(path, bytes) {
+  claim before save_no_follow(path, bytes) {
     path == options.maps.path() and last page.html returned html and bytes == html.text().bytes
   }
 
   claim never uses Stdout except [io.write_stdout]
-  claim if succeeds { io.save returned _ and io.write_stdout returned _ }
+  claim if succeeds { save_no_follow returned _ and io.write_stdout returned _ }
 
   check_maps_name(options)
   results = try_plans(read_site(options))
   ranked = ranking.rank(results)
-  io.save(options.maps.path(), page.html(results, ranked).text()) catch e {
+  save_no_follow(options.maps.path(), page.html(results, ranked).text()) catch e {
     fail Failure { cause: :lost_output, message: "the maps weren't saved: {e}" }
   }
 
