@@ -23,6 +23,8 @@ const fetch_tie: [u8] = embed "../test/expected/fetch_tie.txt"
 const fetch_no_better: [u8] = embed "../test/expected/fetch_no_better.txt"
 const fetch_one_cell: [u8] = embed "../test/expected/fetch_one_cell.txt"
 const fetch_in_3_weathers: [u8] = embed "../test/expected/fetch_in_3_weathers.txt"
+const seed_79: [u8] = embed "../test/expected/seed_79.txt"
+const seeds_79_and_80: [u8] = embed "../test/expected/seeds_79_and_80.txt"
 
 with Env = FakeEnv.new(),
   Fs, Disk, FileInfo, FileControl = FakeDisk.new(),
@@ -281,6 +283,13 @@ test "one weather gives the same report and maps as leaving weathers out" {
   maps = saved_maps()
   expect run_on(two_walls(1).replace(`"weathers": 1,`, "")) == 0 and saved_maps() == maps
   expect not maps.contains("seed") and not maps.contains("weather")
+}
+
+test "one weather's advice comes with a warning, as the next weather buries the school" {
+  source = village.replace(`"brush": 36`, `"brush": 15`).replace(`"seed": 2027`, `"seed": 79`)
+  (weathers, expected) = each(("", seed_79), (`"weathers": 2,`, seeds_79_and_80))
+  expect run_on(source.replace(`"seasons"`, weathers + `"seasons"`)) == 0
+  expect Stdout.out.utf8_lossy() == expected.utf8_lossy()
 }
 
 test "no weathers, or more than 100, are refused" {
