@@ -4,6 +4,9 @@ import ./old_model { OldModel }
 import ./page
 import ./trial { Crossings, Difference, Mismatch, Trial }
 
+const warning = "Warning: only one weather was tried, and another may bury a place or a field. "
+  + `Before you build, set "weathers" to 20 or more.`
+
 // The land is bare, so its sand blows in from the north and east. There's brush for one side.
 table Kind | fences: Str {
   helpful  | `{"from": [9, 0], "to": [9, 9]}`
@@ -330,6 +333,18 @@ test "no brush is fetched for a plan that buries one field, though it keeps more
     "Ruled out: Wall 0 buries East, with 5 m³ more than no fences after season 2.",
     "Ruled out: Wall 0 needs 10 cells of brush, and there's enough for 1.",
   ]
+}
+
+test "whatever the advice is, it ends with a warning just when there's one weather" (
+  walls: Walls,
+  brush: Column,
+  extra_brush: Column,
+) {
+  (printed, saved) = report_and_page(walls.study(brush, extra_brush))
+  count = if walls.weathers == 1 { 1 } else { 0 }
+  expect printed.count("Warning") == count and saved.count("Warning") == count
+  expect printed.count(".\n{warning}\n\nAll of the sand") == count
+  expect saved.replace("&quot;", `"`).count(".</p><p>{warning}</p>\n<h2>Maps") == count
 }
 
 fn parting_in_season_6(plan: Str?, difference: Difference) -> Text {
