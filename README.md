@@ -35,6 +35,10 @@ Open tmp/maps.html in a browser for the maps. The printed report includes:
     Ruled out: Great wall needs 44 cells of brush, and there's enough for 36.
     Ruled out: Close hook buries the well.
     Ruled out: Long slant buries the well.
+    Warning: only one weather was tried, and another may bury a place or a field. Before you build, set "weathers" to 20 or more.
+
+The report and the page have that warning whenever just one weather is run, even if no plan is
+recommended.
 
 | Exit code | Meaning |
 |-|-|

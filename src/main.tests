@@ -282,7 +282,7 @@ test "one weather gives the same report and maps as leaving weathers out" {
   expect run_on(two_walls(1)) == 0 and Stdout.out.utf8_lossy() == two_walls_1.utf8_lossy()
   maps = saved_maps()
   expect run_on(two_walls(1).replace(`"weathers": 1,`, "")) == 0 and saved_maps() == maps
-  expect not maps.contains("seed") and not maps.contains("weather")
+  expect not maps.contains("seed") and maps.count("weather") == 2  // Both are in the warning.
 }
 
 test "one weather's advice comes with a warning, as the next weather buries the school" {

@@ -9,6 +9,9 @@ import ./verdict { Objection }
 import ./weather { Parted }
 import ./wind
 
+const one_weather_warning = "Warning: only one weather was tried, and another may bury a place or "
+  + `a field. Before you build, set "weathers" to 20 or more.`
+
 type Tenths = Decimal(1)
 
 pub fn text(study: Study, ranking: Ranking) -> Text uses nothing {
@@ -121,7 +124,8 @@ fn budget_row(study: Study, name: Str, plan: Size?) -> List<Text> {
   [name, "{at_first}", "{blown_in}", "{blown_out}", "{at_end}"]
 }
 
-// The recommendation, any trip for more brush, and then a sentence for each objection to a plan.
+// The recommendation, any trip for more brush, a sentence for each objection to a plan, and then a
+// warning if all of that rests on one weather.
 pub fn conclusions(study: Study, ranking: Ranking) -> List<Text> {
   var sentences: List<Text> = [recommendation(study, ranking)]
   if ranking.trip is some(trip) {
@@ -135,6 +139,7 @@ pub fn conclusions(study: Study, ranking: Ranking) -> List<Text> {
     }
   }
 
+  if study.site.weathers == 1 { sentences.push(one_weather_warning) }
   sentences
 }
 

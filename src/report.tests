@@ -46,7 +46,7 @@ test "the conclusions are true of every mix of three plans" {
     }
   }
 
-  expect concluded(kinds.map(kind => kind.fences)) == expected
+  expect concluded(kinds.map(kind => kind.fences)) == expected + [warning]
 }
 
 // The slabs on these cells after each season, going by the Rust model alone.
@@ -332,6 +332,7 @@ test "no brush is fetched for a plan that buries one field, though it keeps more
   expect conclusions(results, ranked)[1..] == [
     "Ruled out: Wall 0 buries East, with 5 m³ more than no fences after season 2.",
     "Ruled out: Wall 0 needs 10 cells of brush, and there's enough for 1.",
+    warning,
   ]
 }
 

@@ -15,6 +15,7 @@ Ruled out: Hook buries Issa's millet, with 4 m³ more than no fences after seaso
 Ruled out: Hook runs a fence over the school.
 Ruled out: Hook runs a fence over the well.
 Ruled out: Hook needs 10 cells of brush, and there's enough for 9.
+Warning: only one weather was tried, and another may bury a place or a field. Before you build, set "weathers" to 20 or more.
 
 All of the sand, in cubic meters:
 Plan       At first  Blown in  Blown out  At the end

@@ -9,6 +9,7 @@ No fences               0              54      54         0
 
 Recommended: Beside.
 Ruled out: Over runs a fence over the well.
+Warning: only one weather was tried, and another may bury a place or a field. Before you build, set "weathers" to 20 or more.
 
 All of the sand, in cubic meters:
 Plan          At first  Blown in  Blown out  At the end

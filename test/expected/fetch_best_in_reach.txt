@@ -13,6 +13,7 @@ Fetch 3 more cells of brush and build Long wall, to keep 10 m³ more off the fie
 Ruled out: Longest wall needs 12 cells of brush, and there's enough for 7.
 Ruled out: Long wall needs 10 cells of brush, and there's enough for 7.
 Ruled out: Middle wall needs 9 cells of brush, and there's enough for 7.
+Warning: only one weather was tried, and another may bury a place or a field. Before you build, set "weathers" to 20 or more.
 
 All of the sand, in cubic meters:
 Plan          At first  Blown in  Blown out  At the end

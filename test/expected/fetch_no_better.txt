@@ -8,6 +8,7 @@ No fences             0              74             78     152         0
 
 Recommended: Short wall.
 Ruled out: Wider wall needs 9 cells of brush, and there's enough for 7.
+Warning: only one weather was tried, and another may bury a place or a field. Before you build, set "weathers" to 20 or more.
 
 All of the sand, in cubic meters:
 Plan        At first  Blown in  Blown out  At the end

@@ -9,6 +9,7 @@ No fences             0              74             78     152         0
 No plan is recommended, as none that's allowed does better than no fences.
 Fetch 1 more cell of brush and build Short wall, to keep 53 m³ more off the fields than no fences.
 Ruled out: Short wall needs 7 cells of brush, and there's enough for 6.
+Warning: only one weather was tried, and another may bury a place or a field. Before you build, set "weathers" to 20 or more.
 
 All of the sand, in cubic meters:
 Plan        At first  Blown in  Blown out  At the end

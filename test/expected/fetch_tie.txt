@@ -13,6 +13,7 @@ Fetch 5 more cells of brush and build Musa's wall, to keep 16 m³ more off the f
 Ruled out: Musa's wall needs 12 cells of brush, and there's enough for 7.
 Ruled out: Hawa's wall needs 12 cells of brush, and there's enough for 7.
 Ruled out: Wide wall needs 14 cells of brush, and there's enough for 7.
+Warning: only one weather was tried, and another may bury a place or a field. Before you build, set "weathers" to 20 or more.
 
 All of the sand, in cubic meters:
 Plan         At first  Blown in  Blown out  At the end

@@ -14,6 +14,7 @@ Fetch 8 more cells of brush and build Great wall, to keep 31 m³ more off the fi
 Ruled out: Great wall needs 44 cells of brush, and there's enough for 36.
 Ruled out: Close hook buries the well.
 Ruled out: Long slant buries the well.
+Warning: only one weather was tried, and another may bury a place or a field. Before you build, set "weathers" to 20 or more.
 
 All of the sand, in cubic meters:
 Plan          At first  Blown in  Blown out  At the end

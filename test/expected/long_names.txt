@@ -6,6 +6,7 @@ Short wall     1      4                               5       5         7
 No fences             0                              12      12         0
 
 Recommended: Short wall.
+Warning: only one weather was tried, and another may bury a place or a field. Before you build, set "weathers" to 20 or more.
 
 All of the sand, in cubic meters:
 Plan        At first  Blown in  Blown out  At the end

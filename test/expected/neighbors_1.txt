@@ -7,6 +7,7 @@ Short wall     2      4             144            122     266        21
 No fences             0             165            122     287         0
 
 Recommended: Between.
+Warning: only one weather was tried, and another may bury a place or a field. Before you build, set "weathers" to 20 or more.
 
 All of the sand, in cubic meters:
 Plan        At first  Blown in  Blown out  At the end

@@ -8,6 +8,7 @@ No fences             0             133            121     254         0
 
 Recommended: Short wall.
 Ruled out: Between buries Issa's millet, with 5 m³ more than no fences after season 7.
+Warning: only one weather was tried, and another may bury a place or a field. Before you build, set "weathers" to 20 or more.
 
 All of the sand, in cubic meters:
 Plan        At first  Blown in  Blown out  At the end

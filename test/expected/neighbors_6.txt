@@ -8,6 +8,7 @@ No fences             0             134            128     262         0
 
 Recommended: Short wall.
 Ruled out: Between buries Issa's millet, with 4 m³ more than no fences after season 6.
+Warning: only one weather was tried, and another may bury a place or a field. Before you build, set "weathers" to 20 or more.
 
 All of the sand, in cubic meters:
 Plan        At first  Blown in  Blown out  At the end

@@ -7,6 +7,7 @@ Far wall      2     11              20             72      92        60
 No fences            0              74             78     152         0
 
 Recommended: Near wall.
+Warning: only one weather was tried, and another may bury a place or a field. Before you build, set "weathers" to 20 or more.
 
 All of the sand, in cubic meters:
 Plan       At first  Blown in  Blown out  At the end

@@ -13,6 +13,7 @@ Recommended: North wall.
 Ruled out: Great wall needs 44 cells of brush, and there's enough for 36.
 Ruled out: Close hook buries the well.
 Ruled out: Long slant buries the well.
+Warning: only one weather was tried, and another may bury a place or a field. Before you build, set "weathers" to 20 or more.
 
 All of the sand, in cubic meters:
 Plan          At first  Blown in  Blown out  At the end
