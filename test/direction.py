@@ -4,6 +4,7 @@ import ctypes
 import ctypes.util
 import json
 import os
+import random
 import re
 import subprocess
 import sys
@@ -80,3 +81,35 @@ fields = {"Amina's millet": "أمينة", "Issa's millet": "عيسى"}
 plan = {"North wall": "السور الشمالي"}
 for new_names in ({}, fields, plan, fields | plan):
     check_example(new_names)
+
+# Pieces of names, with every class of character that the rules have and that a name may hold.
+PIECES = [
+    *["Wall", "ɓ", "ⴰⵏ", "田"],  # Latin, Tifinagh and Han.
+    *["سور", "\u05e9\u05d3", "\u07d2\u07de", "\U0001e900\U0001e923"],  # Arabic, Hebrew, N'Ko, Adlam.
+    *["\ufb50", "\ufeb3", "\U00010900"],  # Arabic's presentation forms, and Phoenician.
+    *["12", "\u0661\u0662", "\u06f1", "\u07c1", "\U00010d31", "\U0001e951"],  # Digits.
+    *["\u0640", "\u061f", "\u061b", "\U0001ec71"],  # These run from the right, but have no script.
+    *["(", ")", "[", "]", "-", "+", "%", ".", ",", "!", " "],
+    *["\u0301", "\u064e", "\u200c", "\u200d"],  # Accents and joiners.
+]
+draw = random.Random(1)
+
+
+def draw_name():
+    while True:
+        name = "".join(draw.choices(PIECES, k=draw.randint(1, 4)))
+        if letters(name):
+            return name
+
+
+def letters(name):
+    return "".join(char for char in name if width(char) > 0 and char != " ")
+
+
+usual_names = [*fields, "North wall", "Field's edge", "Great wall", "Close hook", "Long slant"]
+for _ in range(60):
+    names = {}  # By their letters, since names that read the same are refused.
+    while len(names) < len(usual_names):
+        name = draw_name()
+        names[letters(name)] = name
+    check_example(dict(zip(usual_names, names.values())))
