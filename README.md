@@ -40,6 +40,11 @@ Open tmp/maps.html in a browser for the maps. The printed report includes:
 The report and the page have that warning whenever just one weather is run, even if no plan is
 recommended.
 
+In the printed tables, a name with Arabic letters or digits, or those of another script that runs from
+right to left, has invisible direction marks around it (U+200E, U+2068 and U+2069). They keep each
+number under its own heading, but **a display has to honor those marks.** If yours doesn't, go by the
+tables on the page. Names in Latin script get no marks.
+
 | Exit code | Meaning |
 |-|-|
 | 0 | The plans were ranked, though it may be that none is recommended. |
@@ -227,6 +232,8 @@ hook, which buries the well in the ninth.
 - Only tested: that the site file is refused as a name for the maps, and that good names are accepted.
 - Only tested: the exit codes, and the report's sentences, numbers and rounding. On generated sites,
   the tables and the reasons are compared with a tally of a separate run for each seed.
+- Only tested: that the printed tables' columns are shown in order and lined up, whatever the names'
+  script. FriBidi lays them out for that test, which needs Python and is skipped without FriBidi.
 - Only tested: what the maps show, and which weather each is of. The tests compare each cell with the
   Rust model's sand, follow each number to its outline and its name, and check that none is cut off or
   covered. They go by the drawing's coordinates, and don't use a browser.

@@ -1,6 +1,6 @@
 // Puts a ranking, or the reason that there's none, into words. A slab is a cubic meter.
-import unicode
 import ./burial { FieldBurials, PlaceBurials }
+import ./columns { aligned }
 import ./excess
 import ./ranking { Entry, Ranking, Trip, total_sand }
 import ./site { Field, Place, Site, WeatherCount, unfenced_name }
@@ -24,15 +24,6 @@ pub fn text(study: Study, ranking: Ranking) -> Text uses nothing {
   ]
 
   parts.join("\n")
-}
-
-// The first column has names, and the rest have numbers.
-fn aligned(rows: [List<Text>]) -> Text {
-  unicode.format_table(rows, List.filled_by(rows[0].size, at => if at == 0 {
-    :left
-  } else {
-    :right
-  }))
 }
 
 pub fn agreement(study: Study) -> Text {
