@@ -248,6 +248,23 @@ test "a run changes no file but the page that was named" (
   expect Fs.files == expected
 }
 
+test "a slip in the maps' folder is refused before any sand is moved" {
+  Fs.files["site.json"] = village
+  Fs.files["maps.html/notes.txt"] = "precious"
+  before = copy Fs.files
+  name = each("tpm/maps.html", "site.json/maps.html", "maps.html")
+  Env.arguments = ["site.json", name]
+  expect main() == 2 and Stdout.out == "" and OldModel.run_season.calls.is_empty()
+  expect Log.lines[0].contains(name) and Log.lines[0].contains("folder")
+  expect Fs.files == before and not Fs.is_folder("tpm")
+}
+
+test "a full disk loses the maps, but not the report" {
+  Fs.free_bytes = 0
+  expect run_on(village) == 3 and Stdout.out == village_report and not Fs.files.has("maps.html")
+  expect Log.lines[0].contains("the maps weren't saved")
+}
+
 test "a run that gives no ranking leaves older maps as they were" {
   Fs.files["maps.html"] = "older maps"
   OldModel.storms.answer_next(List.filled(124, RawStorm { bearing: 45, speed: 9 }))

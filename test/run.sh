@@ -27,8 +27,15 @@ expect_text maps.html 'North wall (recommended)'
 expect_exit 0 "$PROGRAM" "$here/../examples/village.json" again.html
 cmp maps.html again.html
 
-expect_exit 3 "$PROGRAM" "$here/../examples/village.json" nowhere/maps.html
-expect_text err "the maps weren't saved"
+expect_exit 2 "$PROGRAM" "$here/../examples/village.json" nowhere/maps.html
+expect_text err nowhere/maps.html
+expect_text err "the maps' folder"
+test ! -e nowhere
+
+mkdir real
+ln -s real linked
+expect_exit 0 "$PROGRAM" "$here/../examples/village.json" linked/maps.html
+cmp maps.html real/maps.html
 
 # Another site file is safe, whether it's named or reached by a link.
 cp "$here/../examples/village.json" south.json
@@ -56,6 +63,12 @@ echo precious > notes.txt
 expect_exit 3 run_during late.html ln -s notes.txt late.html
 expect_text err "the maps weren't saved"
 expect_text notes.txt precious
+diff "$here/expected/village.txt" out
+
+# The report is still printed if the maps' folder goes away.
+expect_exit 3 run_during real/maps.html rm -r real
+expect_text err "the maps weren't saved"
+diff "$here/expected/village.txt" out
 
 expect_exit 2 "$PROGRAM" missing maps.html
 expect_text err 'no such file or folder'
