@@ -145,6 +145,9 @@ fn run(options: Options) {
   claim never uses Stdout except [io.write_stdout]
   claim if succeeds { save_no_follow returned _ and io.write_stdout returned _ }
 
+  // Once the plans are ranked, nothing that goes wrong with the maps holds back the report.
+  claim after ranking.rank(_) returned _ { io.write_stdout called }
+
   check_maps_name(options)
   results = try_plans(read_site(options))
   ranked = ranking.rank(results)

@@ -1,5 +1,6 @@
 // These tests run main with the real Rust model, and a fake disk.
 import file_details
+import io
 import system { FakeDisk, FakeEnv, FakeLog, FakeStdout }
 import ./old_model { OldModel, RawStorm }
 import ./picture
@@ -257,6 +258,46 @@ test "a slip in the maps' folder is refused before any sand is moved" {
   expect main() == 2 and Stdout.out == "" and OldModel.run_season.calls.is_empty()
   expect Log.lines[0].contains(name) and Log.lines[0].contains("folder")
   expect Fs.files == before and not Fs.is_folder("tpm")
+}
+
+// Ways to the maps' folder, on the disk that the next test sets up.
+table Route      | text: Str      | is_folder: Bool {
+  here           | ""             | true
+  folder         | "out/"         | true
+  link_to_folder | "linked/"      | true
+  down_and_up    | "out/../"      | true
+  from_the_root  | "/here/out//"  | true
+  missing        | "tpm/"         | false
+  missing_below  | "linked/a/b/"  | false
+  file           | "site.json/"   | false
+  below_a_file   | "site.json/a/" | false
+  link_to_file   | "to_file/"     | false
+  broken_link    | "broken/"      | false
+  link_to_itself | "circle/"      | false
+}
+
+test "the maps are either saved, or refused at once for their folder" {
+  Fs.files["site.json"] = neighbors(1).bytes
+  for folder in ["old", "old.html", "out/old", "out/old.html"] {
+    io.make_folders(system.any_path(folder))
+  }
+
+  file_details.make_symlink("out", "linked")
+  file_details.make_symlink("site.json", "to_file")
+  file_details.make_symlink("tpm", "broken")
+  file_details.make_symlink("circle", "circle")
+  before = io.walk(".", _ => true).size
+
+  (route, end) = (each(Route.all), each("maps.html", "old.html", "old.html/", "old", "."))
+  name = route.text + end
+  Env.arguments = ["site.json", name]
+  if route.is_folder and end == "maps.html" {
+    expect main() == 0 and io.read(system.any_path(name)).starts_with("<!doctype html>")
+  } else {
+    expect main() == 2 and Stdout.out == "" and OldModel.run_season.calls.is_empty()
+    expect Log.lines[0].contains(name) and Log.lines[0].contains("folder")
+    expect io.walk(".", _ => true).size == before
+  }
 }
 
 test "a full disk loses the maps, but not the report" {
