@@ -52,7 +52,8 @@
   north-west, in the first run that differs. The weathers are run in order, and in each, no fences is
   run first, then the plans in file order. Impossible wind stops the run at its turn in that order.
 - A run that gives no ranking prints no report, and leaves any older maps file as it was.
-- The maps go in the folder that their name leads to when the run ends, by any links on the way.
+- The maps go in the folder that their name leads to when the run ends, by any links on the way. A
+  folder that's there but can't be written to is only found out then.
 - On every map, it's clear which outline has which name. No name is cut off or written over another,
   and no number hides an outline or a fence.
 - A site needs a field and a plan. A name in the JSON that the format doesn't have is an error.

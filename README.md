@@ -18,7 +18,11 @@ Building needs Stet, cargo 1.85 or later, and cc. Keep the folder dunes.foreign 
 The maps' name must end in `.html` or `.htm`, in any mix of case, and they replace any older file of
 that name. It can't be the site file, or a symbolic link, which would lead to a file of another name.
 A link that's made there during the run is never followed: the maps aren't saved or, if it comes just
-as they're being saved, they replace the link itself. Their folder may be reached by a link.
+as they're being saved, they replace the link itself.
+
+The maps' folder has to be there already, and may be reached by a link. If it's missing or isn't a
+folder, or the maps' name is itself a folder, the run is refused before any sand is moved. If saving
+still fails at the end, as on a full disk, the report is printed all the same.
 
 Open tmp/maps.html in a browser for the maps. The printed report includes:
 
@@ -49,8 +53,8 @@ tables on the page. Names in Latin script get no marks.
 |-|-|
 | 0 | The plans were ranked, though it may be that none is recommended. |
 | 1 | The models parted. The message has the season, the plan, the cell and both heights, and the weather's seed if there are several. |
-| 2 | The command line or the site file is wrong. |
-| 3 | The maps or the report couldn't be written. |
+| 2 | The command line, the maps' folder or the site file is wrong. |
+| 3 | The maps or the report couldn't be written. The message says which. |
 | 4 | The Rust code returned impossible wind or terrain. |
 
 On each map, the fields and marked places have numbers. A line runs from each number to a dot inside
@@ -229,7 +233,9 @@ hook, which buries the well in the ninth.
   you gave. That name ends in `.html` or `.htm`, and wasn't a link when it was checked.
 - Only tested: that it then changes no file of another name, even if yours has become a link. The test
   makes a link before each of a run's file operations in turn.
-- Only tested: that the site file is refused as a name for the maps, and that good names are accepted.
+- Proved: once the plans are ranked, it tries to print the report, even if the maps weren't saved.
+- Only tested: that the site file, a folder, or a name in a missing folder is refused for the maps before
+  any sand is moved, and that good names are accepted.
 - Only tested: the exit codes, and the report's sentences, numbers and rounding. On generated sites,
   the tables and the reasons are compared with a tally of a separate run for each seed.
 - Only tested: that the printed tables' columns are shown in order and lined up, whatever the names'

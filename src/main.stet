@@ -19,8 +19,8 @@ claim before ranking.rank(_) { Trial.next_season never failed }
 
 // The only file that's ever changed is the one named for the maps. That's a web page's name, and
 // wasn't a link when it was checked. Nothing is written by a call that would follow a later one.
-claim never uses files except [files.read, save_no_follow]
 claim never uses files except [files.read, file_details.with_parent, io.Folder.save]
+claim never uses io.Folder.save except [save_no_follow]
 
 claim before save_no_follow(path, _) {
   (any cli.read<Options>(_, _, _, _, _) returned options { path == options.maps.path() })
@@ -81,15 +81,15 @@ fn try_plans(site: site.Site) -> Study {
   }
 }
 
-// The maps replace whatever has their name, so a slip in typing it mustn't cost any other file.
+// The maps are saved last, and replace whatever has their name. So a slip in typing it mustn't cost
+// the whole run, or any other file.
 fn check_maps_name(options: Options) {
   maps = options.maps.path()
-  name = maps.encoded().lower_ascii()
-  if not (name.ends_with(".html") or name.ends_with(".htm")) {
-    fail Failure {
-      cause: :bad_input,
-      message: "{options.maps}: the maps' name must end in .html or .htm",
-    }
+
+  // The limits don't let the folder be looked up by its own name, but it can be opened as for a
+  // save.
+  file_details.with_parent(maps, (_, _) => {}) catch e {
+    fail Failure { cause: :bad_input, message: "can't open the maps' folder for {e.unquoted()}" }
   }
 
   (is_site, found) = (
@@ -97,6 +97,21 @@ fn check_maps_name(options: Options) {
     file_details.metadata(maps, false),
   ) catch e {
     fail Failure { cause: :bad_input, message: "{e}" }
+  }
+
+  if found?.kind == :folder {
+    fail Failure {
+      cause: :bad_input,
+      message: "{options.maps} is a folder, and the maps need a file's name",
+    }
+  }
+
+  name = maps.encoded().lower_ascii()
+  if not (name.ends_with(".html") or name.ends_with(".htm")) {
+    fail Failure {
+      cause: :bad_input,
+      message: "{options.maps}: the maps' name must end in .html or .htm",
+    }
   }
 
   if is_site {
@@ -151,12 +166,17 @@ fn run(options: Options) {
   check_maps_name(options)
   results = try_plans(read_site(options))
   ranked = ranking.rank(results)
+  var losses = List<Text>()
   save_no_follow(options.maps.path(), page.html(results, ranked).text()) catch e {
-    fail Failure { cause: :lost_output, message: "the maps weren't saved: {e}" }
+    losses.push("the maps weren't saved: {e}")
   }
 
   io.write_stdout(report.text(results, ranked)) catch e {
-    fail Failure { cause: :lost_output, message: "the output is incomplete: {e}" }
+    losses.push("the output is incomplete: {e}")
+  }
+
+  if not losses.is_empty() {
+    fail Failure { cause: :lost_output, message: losses.join(", and ") }
   }
 }
 

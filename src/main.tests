@@ -306,6 +306,13 @@ test "a full disk loses the maps, but not the report" {
   expect Log.lines[0].contains("the maps weren't saved")
 }
 
+test "if the report is lost too, the message has both" {
+  Fs.free_bytes = 0
+  Stdout.lost = true
+  expect run_on(neighbors(1)) == 3 and Log.lines[0].contains("the maps weren't saved")
+  expect Log.lines[0].contains("the output is incomplete")
+}
+
 test "a run that gives no ranking leaves older maps as they were" {
   Fs.files["maps.html"] = "older maps"
   OldModel.storms.answer_next(List.filled(124, RawStorm { bearing: 45, speed: 9 }))

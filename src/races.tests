@@ -35,5 +35,7 @@ test "no other file changes if the maps' name becomes a link, at any point in th
     var files = main_host().edit_disk(disk => copy disk.files)
     files.retain((name, _) => name != "maps.html")
     expect files == others
+    expect ran.exit_code == 2 or ran.stdout.contains("All of the sand")
+    expect (ran.exit_code == 3) == ran.stderr.contains("the maps weren't saved")
   })
 }
