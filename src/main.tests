@@ -26,6 +26,7 @@ const fetch_one_cell: [u8] = embed "../test/expected/fetch_one_cell.txt"
 const fetch_in_3_weathers: [u8] = embed "../test/expected/fetch_in_3_weathers.txt"
 const seed_79: [u8] = embed "../test/expected/seed_79.txt"
 const seeds_79_and_80: [u8] = embed "../test/expected/seeds_79_and_80.txt"
+const apostrophes: [u8] = embed "../test/expected/apostrophes.txt"
 
 with Env = FakeEnv.new(),
   Fs, Disk, FileInfo, FileControl = FakeDisk.new(),
@@ -101,10 +102,21 @@ test "the recommended plan can't be mistaken for the one that buries the well" {
   expect Log.lines == [`dunes: site.json: the name "Close  hook" is used twice`]
 }
 
+test "nor by the shape of an apostrophe" {
+  source = village.replace("North wall", "Issa's wall").replace("Close hook", "Issa’s wall")
+  expect run_on(source) == 2 and Stdout.out == ""
+  expect Log.lines == [`dunes: site.json: the name "Issa's wall" is used twice`]
+}
+
 test "nor for building nothing" {
   expect run_on(village.replace("North wall", "No fences")) == 2 and Stdout.out == ""
   expect Log.lines
     == [`dunes: site.json: a plan can't be called "No fences", since that's always tried`]
+}
+
+test "a field and a place can't differ only by an apostrophe either" {
+  expect run_on(village.replace("Amina's millet", "Saʼadu").replace("the well", "SA‘ADU")) == 2
+  expect Stdout.out == "" and Log.lines == [`dunes: site.json: the name "SA‘ADU" is used twice`]
 }
 
 fn saved_maps() -> Text { Fs.files["maps.html"].utf8_lossy() }
@@ -464,6 +476,17 @@ test "on the example, Great wall is worth fetching brush for, and the page gains
     + "than North wall.</p>"
   expect run_on(village) == 0 and maps.contains(fetch)
   expect maps == saved_maps().replace(recommended, recommended + fetch)
+}
+
+test "apostrophes are shown as they were typed" {
+  Fs.files["site.json"] = village_with_extra(10)
+    .replace("North wall", "Issa’s wall")
+    .replace("Great wall", "Amina’s wall")
+  Fs.files["out/notes.txt"] = "precious"
+  Env.arguments = ["site.json", "out/maps.html"]
+  expect main() == 0 and Stdout.out.utf8_lossy() == apostrophes.utf8_lossy()
+  expect Fs.files["out/maps.html"].contains("<h3>Issa’s wall (recommended)</h3>")
+  expect Fs.files["out/notes.txt"] == "precious"
 }
 
 test "nothing is added if there's too little to fetch" {
