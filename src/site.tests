@@ -132,6 +132,29 @@ test "so is a plan that reads as the land with no fences" (way: List<Disguise>) 
   expect not accepts([disguised("No fences", way)])
 }
 
+table Apostrophe | text: Str {
+  straight       | "'"
+  opening        | "\u{2018}"
+  closing        | "\u{2019}"
+  letter         | "\u{2bc}"
+}
+
+fn with_apostrophes(kinds: [Apostrophe; 3]) -> Text {
+  "{kinds[0].text}Yan Sa{kinds[1].text}adu{kinds[2].text}s prés"
+}
+
+test "the four apostrophes read as one character, and not as another or none" (
+  these: [Apostrophe; 3],
+  those: [Apostrophe; 3],
+  way: List<Disguise>,
+) {
+  (name, twin) = (with_apostrophes(these), disguised(with_apostrophes(those), way))
+  expect not accepts([name, "Other", twin]) and not accepts(["A"], field: name, well: twin)
+
+  other = twin.replace(those[1].text, each("", " ", "-", "`", "\u{b4}", "\u{2bb}"))
+  expect accepts([name, other], field: name, well: other)
+}
+
 test "a name that shows as nothing is refused" {
   expect not accepts([each("\u{a0}", "\u{200b}", "\u{ad}", "\u{ad} \u{fe0f}")])
 }
