@@ -1,9 +1,7 @@
 # Notes
 
 ## Open questions
-- Should the "Fetch" line ever name a plan that's ruled out for more than its brush? The ticket for
-  `extra_brush` chooses by brush and sand alone, so it could say to build a plan that buries a well.
-  Rule 3 forbids that, so such a plan is passed over, and the line names the best safe one, if any.
+None.
 
 ## Rules that must always hold
 1. Sand never appears or vanishes, apart from what's counted crossing the edge of the map.
@@ -21,6 +19,7 @@
 9. The brush that I'm told to fetch is exactly what the plan lacks, and never more than
    `extra_brush`.
 10. Giving `extra_brush` changes nothing in the report or the page but the "Fetch" line.
+11. Every number in a table is shown under its own heading.
 
 ## Other rules
 - A plan's score is all of the sand lying on the fields after the last season, including any that
@@ -57,8 +56,7 @@
 - On every map, it's clear which outline has which name. No name is cut off or written over another,
   and no number hides an outline or a fence.
 - A site needs a field and a plan. A name in the JSON that the format doesn't have is an error.
-- Two plans can't have names that differ only in case, extra or unusual spaces, or invisible
-  characters, and nor can two of the fields and places. No plan can be called "No fences".
+- No plan can be called "No fences".
 
 ## Other rules, for two or more weathers
 - A message about a mismatch or impossible wind gives that weather's seed.

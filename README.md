@@ -138,6 +138,10 @@ and y cells south of the north-west corner, which is `[0, 0]`.
 | `places` | Wells and other marked places, which may be `[]`. Each has a `name`, a point `from`, and `to` if it's a rectangle. It's buried once any of its cells gains `buried_at` slabs, or 3 if that's left out. |
 | `plans` | Each has a `name` and `fences`, which are straight lines with the ends `from` and `to`. |
 
+Two plans can't have names that differ only in case, extra or unusual spaces, invisible characters, or
+which of the apostrophes ' ‘ ’ and ʼ they use, and nor can two of the fields and places. Names are
+still shown as typed. **Other look-alikes aren't caught,** such as a Latin and a Cyrillic "a".
+
 ## The model
 Each season has a few storms, drawn from the Rust model's wind tables. In each storm:
 

@@ -20,14 +20,18 @@ fn is_name(text: Str) -> Bool {
   not as_read(text).is_empty() and text.chars.all(char => not char.is_unsafe_to_print())
 }
 
-// What a reader makes of a name, who can't go by its case, its spacing or invisible characters.
+// What a reader makes of a name, who can't go by its case, its spacing, invisible characters or the
+// shape of an apostrophe.
 fn as_read(name: Str) -> Text {
   var visible = ""
   for char in name.chars {
     if not unicode.is_default_ignorable(char) { visible.push_char(char) }
   }
 
-  unicode.name_key(unicode.words(visible).join(" "))
+  // The apostrophes come last, since folding the case of ŉ makes one.
+  var key = unicode.name_key(unicode.words(visible).join(" "))
+  for apostrophe in ["\u{2018}", "\u{2019}", "\u{2bc}"] { key = key.replace(apostrophe, "'") }
+  key
 }
 
 data SiteFile {

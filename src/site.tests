@@ -155,6 +155,10 @@ test "the four apostrophes read as one character, and not as another or none" (
   expect accepts([name, other], field: name, well: other)
 }
 
+test "so does the one that's part of a letter" {
+  expect not accepts(["\u{149}", "{each(Apostrophe.all).text}n"])
+}
+
 test "a name that shows as nothing is refused" {
   expect not accepts([each("\u{a0}", "\u{200b}", "\u{ad}", "\u{ad} \u{fe0f}")])
 }
