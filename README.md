@@ -93,8 +93,9 @@ The example's report then includes:
     Ruled out: Long slant leaves the well buried in 8 of 20 weathers, first with seed 2027.
 
 Each average is rounded by itself, so the fields' may not add up to "In all". Every After map shows
-the first weather, and each plan has a third map of its worst. That's the first in which it buries a
-place or a field or, if there's none, the one in which it kept off least.
+the first weather, and each plan has a third map of the end of its worst, even if that's the first.
+No fences has none. A plan's worst weather is the first in which it buries a place or a field or, if
+there's none, the first in which it kept off least.
 
 **More weathers lower the risk, but don't remove it.** A plan that's safe in all that were run may
 still bury a well in the one that comes. Field's edge buries nothing in these 20, but it buries a

@@ -13,7 +13,7 @@ pub data PlaceBurials { count: Size, unfenced_too: Size, first_weather: Size }
 // `count` weathers bury the field, and `worst` is its greatest excess in any of them.
 pub data FieldBurials { count: Size, worst: Excess, worst_weather: Size }
 
-// What the claims mean. These are written from the rules in NOTES.md, apart from the code below.
+// What the claims mean. These are written from README.md and NOTES.md, apart from the code below.
 pub spec fn spares_place(place: Place, trial: Trial) -> Bool {
   every cell in place.cells {
     trial.peaks.get(cell) is some(peak)

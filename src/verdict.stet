@@ -15,7 +15,7 @@ pub type Objection =
   | fences_place(Place)
   | needs_more_brush
 
-// What the claims mean. These are written from the rules in NOTES.md, apart from the code below.
+// What the claims mean. These are written from README.md and NOTES.md, apart from the code below.
 pub spec fn slabs_on_fields(site: Site, trial: Trial) -> Int {
   site.fields.sum(field => slabs_on(field, trial.sand.heights))
 }
