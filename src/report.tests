@@ -2,30 +2,17 @@ import ./grid { Point }
 import ./land { Land }
 import ./old_model { OldModel }
 import ./page
+import ./testing/sites { Draft, Fence, bare, half_hook, hook, lettered, wall }
 import ./trial { Crossings, Difference, Mismatch, Trial }
 
 const warning = "Warning: only one weather was tried, and another may bury a place or a field. "
   + `Before you build, set "weathers" to 20 or more.`
 
-// The land is bare, so its sand blows in from the north and east. There's brush for one side.
-table Kind | fences: Str {
-  helpful  | `{"from": [9, 0], "to": [9, 9]}`
-  useless  | ""
-  too_long | `{"from": [0, 0], "to": [9, 0]}, {"from": [9, 0], "to": [9, 9]}`
-}
-
-// The plans are called A, B and C.
-fn concluded(plans: [Str]) -> List<Text> {
-  names = ["A", "B", "C"]
-  entries =
-    List.filled_by(plans.size, at => "\{\"name\": \"{names[at]}\", \"fences\": [{plans[at]}]}")
-  bare = List.filled(10, List.filled(10, 0))
-  results = study.run(site.parse("""
-    \{"columns": 10, "rows": 10, "terrain": \{"surveyed": {bare}}, "seed": 1, "seasons": 1,
-    "brush": 10, "fields": [\{"name": "Millet", "from": [2, 2], "to": [7, 7]}],
-    "places": [], "plans": [{entries.join(", ")}]}
-    """))
-  conclusions(results, ranking.rank(results))
+// Plans for the bare land, when there's brush for one side of it.
+table Kind | fences: List<Fence> {
+  helpful  | half_hook
+  useless  | []
+  too_long | hook
 }
 
 test "the conclusions are true of every mix of three plans" {
@@ -46,7 +33,8 @@ test "the conclusions are true of every mix of three plans" {
     }
   }
 
-  expect concluded(kinds.map(kind => kind.fences)) == expected + [warning]
+  results = Draft { ..bare, brush: 10, plans: lettered(kinds.map(kind => kind.fences)) }.study()
+  expect conclusions(results, ranking.rank(results)) == expected + [warning]
 }
 
 // The slabs on these cells after each season, going by the Rust model alone.
@@ -60,6 +48,22 @@ fn slabs_by_season(ground: Land, cells: [Size], seed: u64, seasons: Size) -> Lis
   totals
 }
 
+// The site that this file's generated tests vary.
+const west_and_east = Draft {
+  columns: 10,
+  rows: 8,
+  terrain: :invented(87),
+  seed: 1,
+  seasons: 2,
+  brush: 8,
+  fields: [
+    sites.Field { name: "West", from: (0, 3), to: (3, 7) },
+    sites.Field { name: "East", from: (6, 4), to: (8, 5) },
+  ],
+}
+
+fn well(buried_at: Int) -> sites.Place { sites.Place { name: "the well", from: (4, 2), buried_at } }
+
 type Seasons = Int where 1 <= it <= 10
 type Column = Int where 0 <= it <= 9
 
@@ -69,14 +73,8 @@ test "a field is buried if it's 5 cm deeper after any season, and its worst seas
   a: Column,
   b: Column,
 ) {
-  village = site.parse("""
-    \{"columns": 10, "rows": 8, "terrain": \{"invented": {seed}}, "seed": {seed},
-    "seasons": {seasons}, "brush": 8, "places": [],
-    "fields": [\{"name": "West", "from": [0, 3], "to": [3, 7]},
-      \{"name": "East", "from": [6, 4], "to": [8, 5]}],
-    "plans": [\{"name": "A", "fences": [\{"from": [{a}, 0], "to": [{a}, 7]}]},
-      \{"name": "B", "fences": [\{"from": [{b}, 2], "to": [{b}, 5]}]}]}
-    """)
+  plans: List<sites.Plan> = [wall("A", (a, 0), (a, 7)), wall("B", (b, 2), (b, 5))]
+  village = Draft { ..west_and_east, terrain: :invented(seed), seed, seasons, plans }.site()
   results = study.run(village)
   sentences = conclusions(results, ranking.rank(results))
   for plan in village.plans {
@@ -113,15 +111,15 @@ data Sketch {
 }
 
 fn Sketch.site(self, seed: u64, weathers: Int) -> Site {
-  site.parse("""
-    \{"columns": 10, "rows": 8, "terrain": \{"invented": {@terrain}}, "seed": {seed},
-    "weathers": {weathers}, "seasons": {@seasons}, "brush": 8,
-    "fields": [\{"name": "West", "from": [0, 3], "to": [3, 7]},
-      \{"name": "East", "from": [6, 4], "to": [8, 5]}],
-    "places": [\{"name": "the well", "from": [4, 2], "buried_at": {@buried_at}}],
-    "plans": [\{"name": "A", "fences": [\{"from": [{@a}, 3], "to": [{@a}, 7]}]},
-      \{"name": "B", "fences": [\{"from": [{@a}, 1], "to": [9, 1]}]}]}
-    """)
+  Draft {
+    ..west_and_east,
+    terrain: :invented(@terrain),
+    seed,
+    weathers,
+    seasons: @seasons,
+    places: [well(@buried_at)],
+    plans: [wall("A", (@a, 3), (@a, 7)), wall("B", (@a, 1), (9, 1))],
+  }.site()
 }
 
 // What a manager notes down from one seed. `extra` is each field's excess after each season.
@@ -259,20 +257,18 @@ type Row = Int where 0 <= it <= 4
 data Walls { seed: u64, weathers: Few, buried_at: Depth, ends: [(Column, Row); 4] }
 
 fn Walls.study(self, brush: Int, extra_brush: Int?) -> Study {
-  plans = List.filled_by(4, at => {
-    (x, y) = @ends[at]
-    "\{\"name\": \"Wall {at}\", \"fences\": [\{\"from\": [{x}, {y}], \"to\": [9, {y}]}]}"
-  })
+  var draft = Draft {
+    ..west_and_east,
+    seed: @seed,
+    weathers: @weathers,
+    brush,
+    extra_brush: extra_brush.map(cells => u64(cells)),
+    places: [well(@buried_at)],
+    plans: List.filled_by(4, at => wall("Wall {at}", @ends[at], (9, @ends[at].1))),
+  }
 
-  extra = extra_brush.map(cells => "\"extra_brush\": {cells},") else ""
-  study.run(site.parse("""
-    \{"columns": 10, "rows": 8, "terrain": \{"invented": 87}, "seed": {@seed},
-    "weathers": {@weathers}, "seasons": 2, "brush": {brush}, {extra}
-    "fields": [\{"name": "West", "from": [0, 4], "to": [3, 7]},
-      \{"name": "East", "from": [6, 4], "to": [8, 5]}],
-    "places": [\{"name": "the well", "from": [4, 2], "buried_at": {@buried_at}}],
-    "plans": [{plans.join(", ")}]}
-    """))
+  draft.fields[0].from = (0, 4)  // West starts a row further south here, level with East.
+  draft.study()
 }
 
 // What a manager would do by hand: run the site again as if the brush had been fetched, and see
