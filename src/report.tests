@@ -299,7 +299,8 @@ fn expect_only_the_fetch_line(walls: Walls, brush: Int, extra_brush: Int) {
   if walls.fetch_line(brush, extra_brush) is some(line) {
     before = recommendation(results, ranking.rank(results))
     printed = printed.replace("{before}\n", "{before}\n{line}\n")
-    saved = saved.replace("<p>{before}</p>", "<p>{before}</p><p>{line}</p>")
+    paragraph = "<p>{before.replace("'", "&#39;")}</p>"
+    saved = saved.replace(paragraph, "{paragraph}<p>{line}</p>")
     expect printed.contains(line) and saved.contains(line)
   }
 
@@ -318,6 +319,13 @@ test "so it does for any amounts, where the best walls bury or cross the well" {
   ends: [(Column, Row); 4] = [(0, 1), (0, 2), (0, 0), (5, 0)]
   walls = Walls { seed: 1, weathers: each(1, 2), buried_at: 3, ends }
   expect_only_the_fetch_line(walls, each(0, 4, 5, 9, 10), each(0, 1, 5, 10))
+}
+
+test "extra_brush only adds a line when the one plan that's allowed is worse than no fences" {
+  ends: [(Column, Row); 4] = [(0, 0), (0, 0), (9, 1), (4, 0)]
+  walls = Walls { seed: 150, weathers: 1, buried_at: 4, ends }
+  expect walls.fetch_line(1, 5) is not none
+  expect_only_the_fetch_line(walls, 1, 5)
 }
 
 test "no brush is fetched for a plan that buries one field, though it keeps more off in all" {
