@@ -2,7 +2,7 @@
 // legend, and compare every cell with what the Rust model says is there.
 import html as html_reader
 import ./land { Land }
-import ./old_model { OldModel }
+import ./testing/by_hand { rust_heights }
 
 const long_names_report: Str = embed "../test/expected/long_names.txt"
 
@@ -84,12 +84,8 @@ table depth_label(slabs: Int) -> Str {
 }
 
 // What should be on each cell, going by the Rust model alone.
-fn expected(ground: Land, seed: u64, seasons: Size) -> List<Text> {
-  var heights = copy ground.first_heights
-  for season in 0..seasons {
-    heights = OldModel.run_season(ground, heights, seed, season).heights.map(slabs => Size(slabs))
-  }
-
+fn expected_cells(ground: Land, seed: u64, seasons: Size) -> List<Text> {
+  heights = rust_heights(ground, seed, seasons)[seasons]
   List.filled_by(heights.size, cell => if not ground.fences[cell] {
     copy depth_label(heights[cell])
   } else if heights[cell] - ground.first_heights[cell] >= 6 {
@@ -99,11 +95,11 @@ fn expected(ground: Land, seed: u64, seasons: Size) -> List<Text> {
   })
 }
 
-type FewSeasons = Int where 1 <= it <= 5
+type OneToFive = Int where 1 <= it <= 5
 
 test "every cell of a plan's maps has that plan's sand and fences, before and after" (
   seed: u64,
-  seasons: FewSeasons,
+  seasons: OneToFive,
 ) {
   results = dune_field(seed, seasons)
   page = page_of(results)
@@ -115,8 +111,8 @@ test "every cell of a plan's maps has that plan's sand and fences, before and af
     [before, after] = contents(section, "figure") else panic("a plan has two maps")
     expect contents(before, "figcaption") == ["Before"]
     expect contents(after, "figcaption")[0].starts_with("After {seasons} season")
-    expect painted(page, before) == expected(plan.land, seed, 0)
-    expect painted(page, after) == expected(plan.land, seed, seasons)
+    expect painted(page, before) == expected_cells(plan.land, seed, 0)
+    expect painted(page, after) == expected_cells(plan.land, seed, seasons)
   }
 }
 
@@ -327,7 +323,7 @@ test "for several weathers too, it has each of the report's lines in order" {
 
 test "After maps show the first weather, and a third map has the sand of the seed in its caption" (
   seed: u64,
-  seasons: FewSeasons,
+  seasons: OneToFive,
 ) {
   results = dune_field(seed, seasons, weathers: 3)
   page = page_of(results)
@@ -338,13 +334,13 @@ test "After maps show the first weather, and a third map has the sand of the see
       else panic("not drawn")
     (figures, captions) = (contents(section, "figure"), contents(section, "figcaption"))
     expect captions[0] == "Before" and captions[1] == "{start} {seed}"
-    expect painted(page, figures[0]) == expected(plan.land, seed, 0)
-    expect painted(page, figures[1]) == expected(plan.land, seed, seasons)
+    expect painted(page, figures[0]) == expected_cells(plan.land, seed, 0)
+    expect painted(page, figures[1]) == expected_cells(plan.land, seed, seasons)
     expect figures.size == if plan.name == "No fences" { 2 } else { 3 }
     if figures.size == 2 { continue }
 
     worst = seed +% u64(verdict.worst_weather(results.site, results.weathers, at))
     expect captions[2] == "{start} {worst}, its worst weather"
-    expect painted(page, figures[2]) == expected(plan.land, worst, seasons)
+    expect painted(page, figures[2]) == expected_cells(plan.land, worst, seasons)
   }
 }

@@ -105,11 +105,11 @@ fn stubs(seed: u64, weathers: Int) -> Ranking {
   rank(Draft { ..small_plot, seed, weathers, plans: [two_cells, one_cell, south] }.study())
 }
 
-type Several = Int where 2 <= it <= 6
+type TwoToSix = Int where 2 <= it <= 6
 
 test "plans are ranked by all of their seeds' sand, and have to beat no fences over all" (
   seed: u64,
-  weathers: Several,
+  weathers: TwoToSix,
 ) {
   var sand = [0, 0, 0], is_ruled_out = [false, false, false], unfenced = 0
   for at in 0..weathers {

@@ -1,7 +1,7 @@
 import ./grid { Point }
 import ./land { Land }
-import ./old_model { OldModel }
 import ./page
+import ./testing/by_hand { rust_heights }
 import ./testing/sites { Draft, Fence, bare, half_hook, hook, lettered, wall }
 import ./trial { Crossings, Difference, Mismatch, Trial }
 
@@ -37,15 +37,14 @@ test "the conclusions are true of every mix of three plans" {
   expect conclusions(results, ranking.rank(results)) == expected + [warning]
 }
 
-// The slabs on these cells after each season, going by the Rust model alone.
-fn slabs_by_season(ground: Land, cells: [Size], seed: u64, seasons: Size) -> List<Int> {
-  var heights = copy ground.first_heights, totals = List<Int>()
-  for season in 0..seasons {
-    heights = OldModel.run_season(ground, heights, seed, season).heights.map(slabs => Size(slabs))
-    totals.push(cells.sum(cell => Int(heights[cell])))
-  }
-
-  totals
+// How many more slabs the field holds on this land than with no fences, after each season.
+fn extra_by_season(village: Site, ground: Land, field: Field, seed: u64) -> List<Int> {
+  fenced = rust_heights(ground, seed, village.seasons)
+  unfenced = rust_heights(village.unfenced, seed, village.seasons)
+  List.filled_by(
+    village.seasons,
+    at => field.cells.sum(cell => fenced[at + 1][cell] - unfenced[at + 1][cell]),
+  )
 }
 
 // The site that this file's generated tests vary.
@@ -64,12 +63,12 @@ const west_and_east = Draft {
 
 fn well(buried_at: Int) -> sites.Place { sites.Place { name: "the well", from: (4, 2), buried_at } }
 
-type Seasons = Int where 1 <= it <= 10
+type OneToTen = Int where 1 <= it <= 10
 type Column = Int where 0 <= it <= 9
 
 test "a field is buried if it's 5 cm deeper after any season, and its worst season is named" (
   seed: u64,
-  seasons: Seasons,
+  seasons: OneToTen,
   a: Column,
   b: Column,
 ) {
@@ -80,9 +79,7 @@ test "a field is buried if it's 5 cm deeper after any season, and its worst seas
   for plan in village.plans {
     var expected = List<Text>()
     for field in village.fields {
-      fenced = slabs_by_season(plan.land, field.cells, seed, seasons)
-      unfenced = slabs_by_season(village.unfenced, field.cells, seed, seasons)
-      extra = List.filled_by(seasons, at => fenced[at] - unfenced[at])
+      extra = extra_by_season(village, plan.land, field, seed)
       most = extra.max() else panic("there's a season")
       if most * 25 >= 5 * field.cells.size {
         season = (extra.find(most) else panic("it's one of them")) + 1
@@ -97,17 +94,14 @@ test "a field is buried if it's 5 cm deeper after any season, and its worst seas
   }
 }
 
-type Several = Int where 2 <= it <= 5
-type Depth = Int where 1 <= it <= 6
-
 // A site that's small enough to run again for each seed.
 data Sketch {
   terrain: u64,
   seed: u64,
-  weathers: Several,
-  seasons: Several,
+  weathers: Int where 2 <= it <= 5,
+  seasons: Int where 2 <= it <= 5,
   a: Column,
-  buried_at: Depth,
+  buried_at: Int where 1 <= it <= 6,
 }
 
 fn Sketch.site(self, seed: u64, weathers: Int) -> Site {
@@ -133,12 +127,7 @@ fn Sketch.tallies(self, ground: Land) -> List<Tally> {
     var alone = Trial.start(ground, seed)
     for _ in 0..@seasons { alone = alone.next_season() }
 
-    extra = village.fields.map(field => {
-      fenced = slabs_by_season(ground, field.cells, seed, @seasons)
-      unfenced = slabs_by_season(village.unfenced, field.cells, seed, @seasons)
-      List.filled_by(@seasons, season => fenced[season] - unfenced[season])
-    })
-
+    extra = village.fields.map(field => extra_by_season(village, ground, field, seed))
     Tally { seed, buries_well: alone.peaks[24] >= ground.first_heights[24] + @buried_at, extra }
   })
 }
@@ -249,12 +238,16 @@ test "an average's halves go away from zero, and it's never -0.0" {
   }
 }
 
-type Few = Int where 1 <= it <= 3
 type Row = Int where 0 <= it <= 4
 
 // Walls that run from the east edge to a column, across the wind. Some bury or cross the well, and
 // some bury a field.
-data Walls { seed: u64, weathers: Few, buried_at: Depth, ends: [(Column, Row); 4] }
+data Walls {
+  seed: u64,
+  weathers: Int where 1 <= it <= 3,
+  buried_at: Int where 1 <= it <= 6,
+  ends: [(Column, Row); 4],
+}
 
 fn Walls.study(self, brush: Int, extra_brush: Int?) -> Study {
   var draft = Draft {

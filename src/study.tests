@@ -74,12 +74,12 @@ test "a mismatch stops everything, and names its plan and season" {
   expect OldModel.run_season.calls.size == 9 + wrong + 1
 }
 
-type Few = Int where 1 <= it <= 4
+type OneToFour = Int where 1 <= it <= 4
 
 test "each weather gives exactly the sand that its seed gives alone" (
   drawn: u64,
-  weathers: Few,
-  seasons: Few,
+  weathers: OneToFour,
+  seasons: OneToFour,
 ) {
   seed = each(drawn, u64.max_value() - 1)
   together = run(two_plans(seasons, seed, weathers)).weathers

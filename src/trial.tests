@@ -2,8 +2,7 @@ import ./grid { Grid }
 import ./old_model { RawStorm }
 
 type SmallSide = Int where 1 <= it <= 12
-type Depth = Int where 0 <= it <= 30
-data Patch { depth: Depth, has_crop: Bool, has_fence: Bool }
+data Patch { depth: Int where 0 <= it <= 30, has_crop: Bool, has_fence: Bool }
 
 // Repeats the patches until they cover the grid.
 fn tiled(columns: SmallSide, rows: SmallSide, patches: [Patch]) -> Land {
