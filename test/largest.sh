@@ -1,24 +1,7 @@
 #!/bin/sh
 # Runs the largest grid through the built program, with invented dunes and with the tallest cliff.
 set -eu
-
-# Prints a site with this terrain, for this many seasons, and with any more places.
-site() {
-  cat <<END
-{"columns": 256, "rows": 256, "terrain": $1, "seed": 18446744073709551615, "seasons": $2,
- "brush": 511, "fields": [{"name": "Millet", "from": [60, 150], "to": [120, 200]}],
- "places": [${3:-}{"name": "Well", "from": [0, 255]}],
- "plans": [{"name": "Slant", "fences": [{"from": [0, 0], "to": [255, 255]}]}]}
-END
-}
-
-# Both models have to agree, and the sand has to add up for the plan and for no fences. There are
-# four maps, or as many as given.
-check() {
-  "$PROGRAM" site.json maps.html > out
-  tail -n 2 out | awk '$(NF-3) + $(NF-2) - $(NF-1) == $NF { good++ } END { exit good != 2 }'
-  test "$(grep -c '<figure>' maps.html)" = "${1:-4}"
-}
+. "$(dirname "$0")/largest_grid.sh"
 
 site '{"invented": 1}' 12 > site.json
 check
@@ -33,7 +16,7 @@ check
 test "$(grep -c 'class="mark"' maps.html)" = $((4 * 4098))
 
 # Several weathers give the plan a third map. slow/most_weathers.sh runs 100.
-site '{"invented": 1}' 1 | sed 's/"seasons"/"weathers": 3, &/' > site.json
+site_with_weathers 3 > site.json
 check 5
 grep -qF 'in 3 weathers (seeds 18446744073709551615 to 1)' out
 
