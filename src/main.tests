@@ -1,13 +1,10 @@
 // These tests run main with the real Rust model, and a fake disk.
-import file_details
-import io
-import system { FakeDisk, FakeEnv, FakeLog, FakeStdout }
+import system
 import ./old_model { OldModel, RawStorm }
 import ./picture
+import ./testing/command { report_on, run_on, saved_maps, village, village_report }
+import ./testing/sites { neighbors, two_walls }
 
-const village: [u8] = embed "../examples/village.json"
-const village_report: [u8] = embed "../test/expected/village.txt"
-const neighbors_1: [u8] = embed "../test/expected/neighbors_1.txt"
 const neighbors_6: [u8] = embed "../test/expected/neighbors_6.txt"
 const neighbors_11: [u8] = embed "../test/expected/neighbors_11.txt"
 const fence_on_well: [u8] = embed "../test/expected/fence_on_well.txt"
@@ -28,19 +25,10 @@ const seed_79: [u8] = embed "../test/expected/seed_79.txt"
 const seeds_79_and_80: [u8] = embed "../test/expected/seeds_79_and_80.txt"
 const apostrophes: [u8] = embed "../test/expected/apostrophes.txt"
 
-with Env = FakeEnv.new(),
-  Fs, Disk, FileInfo, FileControl = FakeDisk.new(),
-  Log = FakeLog.new(),
-  Stdout, Console = FakeStdout.new()
-
-fn run_on(source: [u8]) -> u8 {
-  Fs.files["site.json"] = source
-  Env.arguments = ["site.json", "maps.html"]
-  main()
-}
+with command
 
 test "the example is ranked, and the plan that buries the well isn't recommended" {
-  expect run_on(village) == 0 and Stdout.out == village_report
+  expect report_on(village) == village_report
   expect Stdout.out.contains("Recommended: North wall.")
   expect Stdout.out.contains("Ruled out: Close hook buries the well.")
 }
@@ -119,8 +107,6 @@ test "a field and a place can't differ only by an apostrophe either" {
   expect Stdout.out == "" and Log.lines == [`dunes: site.json: the name "SA‘ADU" is used twice`]
 }
 
-fn saved_maps() -> Text { Fs.files["maps.html"].utf8_lossy() }
-
 test "each plan has two maps, and the well is red only after the plans that bury it" {
   expect run_on(village) == 0
   sections = saved_maps().split_text("<section>").list()[1..]
@@ -138,28 +124,10 @@ test "a name can't put markup in the maps" {
   expect saved_maps().contains("&lt;b&gt;") and not saved_maps().contains("<b>")
 }
 
-test "the maps never replace the site file" {
-  name = each("site.json", "site.html")
-  Fs.files[name] = village
-  Env.arguments = [name, each(name, "./{name}")]
-  expect main() == 2 and Fs.files[name] == village
-}
-
-// A small site with two fields. Between's fence runs between them.
-fn neighbors(seed: Int) -> Text {
-  """
-    \{"columns": 20, "rows": 14, "terrain": \{"invented": 87}, "seed": {seed}, "seasons": 8,
-    "brush": 20, "places": [],
-    "fields": [\{"name": "Amina's millet", "from": [3, 7], "to": [8, 11]},
-      \{"name": "Issa's millet", "from": [11, 7], "to": [15, 10]}],
-    "plans": [\{"name": "Between", "fences": [\{"from": [10, 4], "to": [10, 12]}]},
-      \{"name": "Short wall", "fences": [\{"from": [5, 5], "to": [8, 5]}]}]}
-    """
-}
-
 test "a plan that buries a field for a time is ruled out, though the wind clears it later" {
   (seed, expected) = each((6, neighbors_6), (11, neighbors_11))
-  expect run_on(neighbors(seed)) == 0 and Stdout.out.utf8_lossy() == expected.utf8_lossy()
+  expect run_on(neighbors(u64(seed)).source()) == 0
+    and Stdout.out.utf8_lossy() == expected.utf8_lossy()
 }
 
 test "a fence may stand beside the well or on a field, but not on the well" {
@@ -192,139 +160,6 @@ test "a plan's reasons are buried places, buried fields, places with a fence, an
   expect Stdout.out.utf8_lossy() == every_reason.utf8_lossy()
 }
 
-test "a second site file is refused as a name for the maps, before any sand is moved" {
-  Fs.files["north.json"] = neighbors(6).bytes
-  Fs.files["south.json"] = neighbors(1).bytes
-  before = copy Fs.files
-  Env.arguments = ["north.json", each("south.json", "maps.html.json")]
-  expect main() == 2 and Stdout.out == "" and Fs.files == before
-  expect Log.lines[0].contains("must end in .html") and OldModel.run_season.calls.is_empty()
-}
-
-test "so is a link to it, whatever the link is called" {
-  Fs.files["south.json"] = neighbors(1).bytes
-  file_details.make_symlink("south.json", "maps.html")
-  expect run_on(neighbors(6)) == 2
-    and Stdout.out == ""
-    and Fs.files["south.json"] == neighbors(1).bytes
-  expect Log.lines[0].contains("is a link") and OldModel.run_season.calls.is_empty()
-}
-
-test "the maps' name may end in .htm, and in capitals" {
-  Fs.files["south.json"] = neighbors(1).bytes
-  Env.arguments = ["south.json", "SOUTH.HTM"]
-  expect main() == 0 and Fs.files.has("SOUTH.HTM") and Stdout.out == neighbors_1
-}
-
-table Piece | text: Str | is_page: Bool {
-  html      | ".html"   | true
-  htm       | ".htm"    | true
-  upper     | ".HTM"    | true
-  mixed     | ".hTmL"   | true
-  json      | ".json"   | false
-  no_dot    | "-html"   | false
-  longer    | ".htmlx"  | false
-  shorter   | ".ht"     | false
-  dot       | "."       | false
-  space     | " "       | false
-}
-
-// What has the maps' name before the run.
-type Holder = nothing | older_file | link_to_file | link_to_page | broken_link
-
-test "a run changes no file but the page that was named" (
-  start: List<Piece>,
-  end: Piece,
-  holder: Holder,
-) {
-  name = "maps" + (start.first_items(2) + [end]).map(piece => piece.text).join("")
-  Fs.files["site.json"] = neighbors(1).bytes
-  for other in ["other.json", "other.html"] { Fs.files[other] = "mine" }
-  path = system.any_path(name)
-  match holder {
-    :nothing => {}
-    :older_file => Fs.files[name] = "mine"
-    :link_to_file => file_details.make_symlink("other.json", path)
-    :link_to_page => file_details.make_symlink("other.html", path)
-    :broken_link => file_details.make_symlink("new.json", path)
-  }
-
-  var expected = copy Fs.files
-  Env.arguments = ["site.json", name]
-  if end.is_page and holder is :nothing | :older_file {
-    expect main() == 0 and Fs.files[name].starts_with("<!doctype html>")
-    expected[name] = Fs.files[name]
-  } else {
-    expect main() == 2 and Stdout.out == "" and OldModel.run_season.calls.is_empty()
-  }
-
-  expect Fs.files == expected
-}
-
-test "a slip in the maps' folder is refused before any sand is moved" {
-  Fs.files["site.json"] = village
-  Fs.files["maps.html/notes.txt"] = "precious"
-  before = copy Fs.files
-  name = each("tpm/maps.html", "site.json/maps.html", "maps.html")
-  Env.arguments = ["site.json", name]
-  expect main() == 2 and Stdout.out == "" and OldModel.run_season.calls.is_empty()
-  expect Log.lines[0].contains(name) and Log.lines[0].contains("folder")
-  expect Fs.files == before and not Fs.is_folder("tpm")
-}
-
-// Ways to the maps' folder, on the disk that the next test sets up.
-table Route      | text: Str      | is_folder: Bool {
-  here           | ""             | true
-  folder         | "out/"         | true
-  link_to_folder | "linked/"      | true
-  down_and_up    | "out/../"      | true
-  from_the_root  | "/here/out//"  | true
-  missing        | "tpm/"         | false
-  missing_below  | "linked/a/b/"  | false
-  file           | "site.json/"   | false
-  below_a_file   | "site.json/a/" | false
-  link_to_file   | "to_file/"     | false
-  broken_link    | "broken/"      | false
-  link_to_itself | "circle/"      | false
-}
-
-test "the maps are either saved, or refused at once for their folder" {
-  Fs.files["site.json"] = neighbors(1).bytes
-  for folder in ["old", "old.html", "out/old", "out/old.html"] {
-    io.make_folders(system.any_path(folder))
-  }
-
-  file_details.make_symlink("out", "linked")
-  file_details.make_symlink("site.json", "to_file")
-  file_details.make_symlink("tpm", "broken")
-  file_details.make_symlink("circle", "circle")
-  before = io.walk(".", _ => true).size
-
-  (route, end) = (each(Route.all), each("maps.html", "old.html", "old.html/", "old", "."))
-  name = route.text + end
-  Env.arguments = ["site.json", name]
-  if route.is_folder and end == "maps.html" {
-    expect main() == 0 and io.read(system.any_path(name)).starts_with("<!doctype html>")
-  } else {
-    expect main() == 2 and Stdout.out == "" and OldModel.run_season.calls.is_empty()
-    expect Log.lines[0].contains(name) and Log.lines[0].contains("folder")
-    expect io.walk(".", _ => true).size == before
-  }
-}
-
-test "a full disk loses the maps, but not the report" {
-  Fs.free_bytes = 0
-  expect run_on(village) == 3 and Stdout.out == village_report and not Fs.files.has("maps.html")
-  expect Log.lines[0].contains("the maps weren't saved")
-}
-
-test "if the report is lost too, the message has both" {
-  Fs.free_bytes = 0
-  Stdout.lost = true
-  expect run_on(neighbors(1)) == 3 and Log.lines[0].contains("the maps weren't saved")
-  expect Log.lines[0].contains("the output is incomplete")
-}
-
 test "a run that gives no ranking leaves older maps as they were" {
   Fs.files["maps.html"] = "older maps"
   OldModel.storms.answer_next(List.filled(124, RawStorm { bearing: 45, speed: 9 }))
@@ -337,28 +172,10 @@ test "a run that gives no ranking leaves older maps as they were" {
   expect saved_maps() == "older maps" and Stdout.out == ""
 }
 
-test "a report that couldn't be printed isn't a success" {
-  Stdout.lost = true
-  expect run_on(village) == 3 and Log.lines[0].contains("the output is incomplete")
-}
-
-// Near wall keeps more sand off, and spares the well with seed 28 but not with the next three.
-fn two_walls(weathers: Int) -> Text {
-  """
-    \{"columns": 20, "rows": 14, "terrain": \{"invented": 87}, "seed": 28, "weathers": {weathers},
-    "seasons": 4, "brush": 20,
-    "fields": [\{"name": "Amina's millet", "from": [3, 7], "to": [8, 11]},
-      \{"name": "Issa's millet", "from": [11, 7], "to": [15, 10]}],
-    "places": [\{"name": "the well", "from": [9, 5]}],
-    "plans": [\{"name": "Near wall", "fences": [\{"from": [4, 4], "to": [16, 4]}]},
-      \{"name": "Far wall", "fences": [\{"from": [6, 2], "to": [16, 2]}]}]}
-    """
-}
-
 test "one weather gives the same report and maps as leaving weathers out" {
-  expect run_on(two_walls(1)) == 0 and Stdout.out.utf8_lossy() == two_walls_1.utf8_lossy()
+  expect run_on(two_walls(1).source()) == 0 and Stdout.out.utf8_lossy() == two_walls_1.utf8_lossy()
   maps = saved_maps()
-  expect run_on(two_walls(1).replace(`"weathers": 1,`, "")) == 0 and saved_maps() == maps
+  expect run_on(two_walls(none).source()) == 0 and saved_maps() == maps
   expect not maps.contains("seed") and maps.count("weather") == 2  // Both are in the warning.
 }
 
@@ -370,19 +187,19 @@ test "one weather's advice comes with a warning, as the next weather buries the 
 }
 
 test "no weathers, or more than 100, are refused" {
-  expect run_on(two_walls(each(0, 101))) == 2 and Stdout.out == ""
+  expect run_on(two_walls(each(0, 101)).source()) == 2 and Stdout.out == ""
   expect Log.lines[0].contains("weathers")
 }
 
 test "a mismatch in a later weather halts the whole ranking, and gives that weather's seed" {
   // Spoil Near wall's second season in the third weather.
-  _ = study.run(site.parse(two_walls(4)))
+  _ = study.run(two_walls(4).site())
   var answers = OldModel.run_season.calls[..20].filter_map(call => call.result)
   height = answers[19].heights[0]
   answers[19].heights[0] += 1
   for answer in answers { OldModel.run_season.answer_next(answer) }
 
-  expect run_on(two_walls(4)) == 1 and Stdout.out == "" and not Fs.files.has("maps.html")
+  expect run_on(two_walls(4).source()) == 1 and Stdout.out == "" and not Fs.files.has("maps.html")
   expect Log.lines == [
     "dunes: no ranking, because the models parted in season 2 (hot season of year 1), under the "
       + "plan \"Near wall\": at [0, 0], the height in slabs is {height} in Stet and {height + 1} in "
@@ -394,7 +211,7 @@ test "so does bad wind" {
   storms = OldModel.storms(28, 0)
   for _ in 0..3 { OldModel.storms.answer_next(storms) }
   OldModel.storms.answer_next(List.filled(124, RawStorm { bearing: 45, speed: 9 }))
-  expect run_on(two_walls(4)) == 4 and Stdout.out == "" and not Fs.files.has("maps.html")
+  expect run_on(two_walls(4).source()) == 4 and Stdout.out == "" and not Fs.files.has("maps.html")
   expect Log.lines == [
     "dunes: no ranking, because in season 1 (harmattan of year 1), the Rust wind tables gave 124 "
       + "storms, and a season has room for 123 (in the weather with seed 29)",
@@ -402,11 +219,11 @@ test "so does bad wind" {
 }
 
 test "a plan that spares the well in the first weather is ruled out by the others" {
-  expect run_on(two_walls(4)) == 0 and Stdout.out.utf8_lossy() == two_walls_4.utf8_lossy()
+  expect run_on(two_walls(4).source()) == 0 and Stdout.out.utf8_lossy() == two_walls_4.utf8_lossy()
 }
 
 test "so is one that buries a field in two weathers of six" {
-  expect run_on(neighbors(1).replace(`"seasons"`, `"weathers": 6, "seasons"`)) == 0
+  expect run_on(neighbors(1).source().replace(`"seasons"`, `"weathers": 6, "seasons"`)) == 0
   expect Stdout.out.utf8_lossy() == neighbors_in_6_weathers.utf8_lossy()
 }
 
@@ -449,7 +266,7 @@ test "the seeds go on from 0, and a plan that's worse on average isn't recommend
 }
 
 test "Near wall's third map is for seed 29, and has the well buried where its After map doesn't" {
-  expect run_on(two_walls(4)) == 0
+  expect run_on(two_walls(4).source()) == 0
   sections = saved_maps().split_text("<section>").list()[1..]
   expect sections.map(section => section.count("<figure>")) == [3, 3, 2]
   expect sections[1].starts_with("<h3>Near wall (ruled out)</h3>")
@@ -479,18 +296,15 @@ test "on the example, Great wall is worth fetching brush for, and the page gains
 }
 
 test "apostrophes are shown as they were typed" {
-  Fs.files["site.json"] = village_with_extra(10)
+  source = village_with_extra(10)
     .replace("North wall", "Issa’s wall")
     .replace("Great wall", "Amina’s wall")
-  Fs.files["out/notes.txt"] = "precious"
-  Env.arguments = ["site.json", "out/maps.html"]
-  expect main() == 0 and Stdout.out.utf8_lossy() == apostrophes.utf8_lossy()
-  expect Fs.files["out/maps.html"].contains("<h3>Issa’s wall (recommended)</h3>")
-  expect Fs.files["out/notes.txt"] == "precious"
+  expect report_on(source) == apostrophes.utf8_lossy()
+  expect saved_maps().contains("<h3>Issa’s wall (recommended)</h3>")
 }
 
 test "nothing is added if there's too little to fetch" {
-  expect run_on(village_with_extra(each(0, 7))) == 0 and Stdout.out == village_report
+  expect run_on(village_with_extra(each(0, 7))) == 0 and Stdout.out == village_report.bytes
 }
 
 test "nobody is sent for brush to build a plan that buries the well" {

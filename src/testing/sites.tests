@@ -69,3 +69,31 @@ pub const small_plot = Draft {
   brush: 20,
   fields: [Field { name: "Amina's millet", from: (1, 3), to: (3, 5) }],
 }
+
+pub const amina = Field { name: "Amina's millet", from: (3, 7), to: (8, 11) }
+pub const issa = Field { name: "Issa's millet", from: (11, 7), to: (15, 10) }
+pub const well = Place { name: "the well", from: (9, 5) }
+
+// Two fields among dunes. It has no places or plans until a test gives it some.
+pub const hamlet = Draft {
+  columns: 20,
+  rows: 14,
+  terrain: :invented(87),
+  seed: 28,
+  seasons: 4,
+  brush: 20,
+  fields: [amina, issa],
+}
+
+// This fence runs between the hamlet's fields.
+pub const between = wall("Between", (10, 4), (10, 12))
+
+pub fn neighbors(seed: u64) -> Draft {
+  Draft { ..hamlet, seed, seasons: 8, plans: [between, wall("Short wall", (5, 5), (8, 5))] }
+}
+
+// Near wall keeps more sand off, and spares the well with seed 28 but not with the next three.
+pub fn two_walls(weathers: Int?) -> Draft {
+  plans: List<Plan> = [wall("Near wall", (4, 4), (16, 4)), wall("Far wall", (6, 2), (16, 2))]
+  Draft { ..hamlet, weathers, places: [well], plans }
+}

@@ -4,16 +4,24 @@ import io
 import sim
 import system
 import server/scenarios { main_host, run_command, write_file }
-import ./main
+import /src/main
+import /src/testing/sites { Draft, Field, Plan }
 
-const tiny = `{"columns": 2, "rows": 2, "terrain": {"invented": 1}, "seed": 1, "seasons": 1, `
-  + `"brush": 0, "places": [], "fields": [{"name": "Millet", "from": [0, 0], "to": [1, 1]}], `
-  + `"plans": [{"name": "Nothing", "fences": []}]}`
+const tiny = Draft {
+  columns: 2,
+  rows: 2,
+  terrain: :invented(1),
+  seed: 1,
+  seasons: 1,
+  brush: 0,
+  fields: [Field { name: "Millet", from: (0, 0), to: (1, 1) }],
+  plans: [Plan { name: "Nothing", fences: [] }],
+}
 
 test "no other file changes if the maps' name becomes a link, at any point in the run"
     with scenarios {
   scenarios.run(main.main, autostart: false, () => {
-    write_file("site.json", tiny)
+    write_file("site.json", tiny.source())
     write_file("notes.txt", "precious")
     others = main_host().edit_disk(disk => copy disk.files)
     if each(false, true) { write_file("maps.html", "older maps") }
