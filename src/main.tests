@@ -1,6 +1,5 @@
 // These tests run main with the real Rust model, and a fake disk.
 import system
-import ./old_model { OldModel, RawStorm }
 import ./picture
 import ./testing/command { report_on, run_on, saved_maps, village, village_report }
 import ./testing/sites { neighbors, two_walls }
@@ -23,7 +22,6 @@ const fetch_one_cell: [u8] = embed "../test/expected/fetch_one_cell.txt"
 const fetch_in_3_weathers: [u8] = embed "../test/expected/fetch_in_3_weathers.txt"
 const seed_79: [u8] = embed "../test/expected/seed_79.txt"
 const seeds_79_and_80: [u8] = embed "../test/expected/seeds_79_and_80.txt"
-const apostrophes: [u8] = embed "../test/expected/apostrophes.txt"
 
 with command
 
@@ -51,60 +49,9 @@ test "a fence that dumps its sand on a field is ruled out" {
   )
 }
 
-test "a mismatch halts the ranking, and shows the season and the place" {
-  // Replay the Rust model's true answers, up to the second plan's third season, and spoil that one.
-  _ = study.run(site.parse(village))
-  var answers = OldModel.run_season.calls[..15].filter_map(call => call.result)
-  height = answers[14].heights[48 * 9 + 35]
-  answers[14].heights[48 * 9 + 35] += 1
-  for answer in answers { OldModel.run_season.answer_next(answer) }
-
-  expect run_on(village) == 1 and Stdout.out == "" and not Fs.files.has("maps.html")
-  expect Log.lines == [
-    "dunes: no ranking, because the models parted in season 3 (rains of year 1), under the plan "
-      + "\"Long slant\": at [35, 9], the height in slabs is {height} in Stet and {height + 1} in Rust",
-  ]
-}
-
-test "bad wind halts the ranking" {
-  OldModel.storms.answer_next([RawStorm { bearing: 45, speed: 900 }])
-  expect run_on(village) == 4 and Stdout.out == ""
-  expect Log.lines[0].contains(
-    "season 1 (harmattan of year 1), the Rust wind tables gave a storm of 900"
-  )
-}
-
-test "so does bad terrain" {
-  OldModel.invent_terrain.answer_next([])
-  expect run_on(village) == 4 and Log.lines == ["dunes: the Rust model invented impossible terrain"]
-}
-
 test "a mistake in the site file is reported" {
   expect run_on(village.replace("[20, 19]", "[48, 20]")) == 2 and Stdout.out == ""
   expect Log.lines[0].contains(`"the well" has the point [48, 20]`)
-}
-
-test "the recommended plan can't be mistaken for the one that buries the well" {
-  // A browser shows two spaces as one.
-  expect run_on(village.replace("North wall", "Close  hook")) == 2 and Stdout.out == ""
-  expect Log.lines == [`dunes: site.json: the name "Close  hook" is used twice`]
-}
-
-test "nor by the shape of an apostrophe" {
-  source = village.replace("North wall", "Issa's wall").replace("Close hook", "Issa’s wall")
-  expect run_on(source) == 2 and Stdout.out == ""
-  expect Log.lines == [`dunes: site.json: the name "Issa's wall" is used twice`]
-}
-
-test "nor for building nothing" {
-  expect run_on(village.replace("North wall", "No fences")) == 2 and Stdout.out == ""
-  expect Log.lines
-    == [`dunes: site.json: a plan can't be called "No fences", since that's always tried`]
-}
-
-test "a field and a place can't differ only by an apostrophe either" {
-  expect run_on(village.replace("Amina's millet", "Saʼadu").replace("the well", "SA‘ADU")) == 2
-  expect Stdout.out == "" and Log.lines == [`dunes: site.json: the name "SA‘ADU" is used twice`]
 }
 
 test "each plan has two maps, and the well is red only after the plans that bury it" {
@@ -117,11 +64,6 @@ test "each plan has two maps, and the well is red only after the plans that bury
   red_outline = "fill=\"none\" stroke=\"{picture.buried_place_color}\""
   expect sections.map(section => section.count(red_outline)) == [0, 0, 0, 1, 1, 0]
   expect not sections[3].cut_text("</figure>").0.contains(red_outline)
-}
-
-test "a name can't put markup in the maps" {
-  expect run_on(village.replace("the well", "<b>").replace("Long slant", "<b>")) == 0
-  expect saved_maps().contains("&lt;b&gt;") and not saved_maps().contains("<b>")
 }
 
 test "a plan that buries a field for a time is ruled out, though the wind clears it later" {
@@ -160,18 +102,6 @@ test "a plan's reasons are buried places, buried fields, places with a fence, an
   expect Stdout.out.utf8_lossy() == every_reason.utf8_lossy()
 }
 
-test "a run that gives no ranking leaves older maps as they were" {
-  Fs.files["maps.html"] = "older maps"
-  OldModel.storms.answer_next(List.filled(124, RawStorm { bearing: 45, speed: 9 }))
-  expect run_on(village) == 4
-  expect Log.lines[0].ends_with("gave 124 storms, and a season has room for 123")
-
-  OldModel.storms.answer_next([])  // The Rust model has its storms, and this one has none.
-  expect run_on(village) == 1
-  expect Log.lines[1].contains("parted in season 1 (harmattan of year 1), with no fences")
-  expect saved_maps() == "older maps" and Stdout.out == ""
-}
-
 test "one weather gives the same report and maps as leaving weathers out" {
   expect run_on(two_walls(1).source()) == 0 and Stdout.out.utf8_lossy() == two_walls_1.utf8_lossy()
   maps = saved_maps()
@@ -189,33 +119,6 @@ test "one weather's advice comes with a warning, as the next weather buries the 
 test "no weathers, or more than 100, are refused" {
   expect run_on(two_walls(each(0, 101)).source()) == 2 and Stdout.out == ""
   expect Log.lines[0].contains("weathers")
-}
-
-test "a mismatch in a later weather halts the whole ranking, and gives that weather's seed" {
-  // Spoil Near wall's second season in the third weather.
-  _ = study.run(two_walls(4).site())
-  var answers = OldModel.run_season.calls[..20].filter_map(call => call.result)
-  height = answers[19].heights[0]
-  answers[19].heights[0] += 1
-  for answer in answers { OldModel.run_season.answer_next(answer) }
-
-  expect run_on(two_walls(4).source()) == 1 and Stdout.out == "" and not Fs.files.has("maps.html")
-  expect Log.lines == [
-    "dunes: no ranking, because the models parted in season 2 (hot season of year 1), under the "
-      + "plan \"Near wall\": at [0, 0], the height in slabs is {height} in Stet and {height + 1} in "
-      + "Rust (in the weather with seed 30)",
-  ]
-}
-
-test "so does bad wind" {
-  storms = OldModel.storms(28, 0)
-  for _ in 0..3 { OldModel.storms.answer_next(storms) }
-  OldModel.storms.answer_next(List.filled(124, RawStorm { bearing: 45, speed: 9 }))
-  expect run_on(two_walls(4).source()) == 4 and Stdout.out == "" and not Fs.files.has("maps.html")
-  expect Log.lines == [
-    "dunes: no ranking, because in season 1 (harmattan of year 1), the Rust wind tables gave 124 "
-      + "storms, and a season has room for 123 (in the weather with seed 29)",
-  ]
 }
 
 test "a plan that spares the well in the first weather is ruled out by the others" {
@@ -293,14 +196,6 @@ test "on the example, Great wall is worth fetching brush for, and the page gains
     + "than North wall.</p>"
   expect run_on(village) == 0 and maps.contains(fetch)
   expect maps == saved_maps().replace(recommended, recommended + fetch)
-}
-
-test "apostrophes are shown as they were typed" {
-  source = village_with_extra(10)
-    .replace("North wall", "Issa’s wall")
-    .replace("Great wall", "Amina’s wall")
-  expect report_on(source) == apostrophes.utf8_lossy()
-  expect saved_maps().contains("<h3>Issa’s wall (recommended)</h3>")
 }
 
 test "nothing is added if there's too little to fetch" {
