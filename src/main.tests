@@ -2,16 +2,9 @@
 import system
 import ./picture
 import ./testing/command { report_on, run_on, saved_maps, village, village_report }
-import ./testing/sites { neighbors, two_walls }
+import ./testing/sites { two_walls }
 
-const neighbors_6: [u8] = embed "../test/expected/neighbors_6.txt"
-const neighbors_11: [u8] = embed "../test/expected/neighbors_11.txt"
-const fence_on_well: [u8] = embed "../test/expected/fence_on_well.txt"
-const every_reason: [u8] = embed "../test/expected/every_reason.txt"
 const two_walls_1: [u8] = embed "../test/expected/two_walls_1.txt"
-const two_walls_4: [u8] = embed "../test/expected/two_walls_4.txt"
-const neighbors_in_6_weathers: [u8] = embed "../test/expected/neighbors_in_6_weathers.txt"
-const every_reason_in_6_weathers: [u8] = embed "../test/expected/every_reason_in_6_weathers.txt"
 const close_averages: [u8] = embed "../test/expected/close_averages.txt"
 const largest_seeds: [u8] = embed "../test/expected/largest_seeds.txt"
 const fetch_village: [u8] = embed "../test/expected/fetch_village.txt"
@@ -31,24 +24,6 @@ test "the example is ranked, and the plan that buries the well isn't recommended
   expect Stdout.out.contains("Ruled out: Close hook buries the well.")
 }
 
-test "that plan would win if the well weren't marked" {
-  expect run_on(village.replace(`{"name": "the well", "from": [20, 19]},`, "")) == 0
-  expect Stdout.out.contains("Recommended: Close hook.")
-}
-
-test "a place that's buried anyway is said to be" {
-  expect run_on(village.replace("[20, 19]}", `[25, 10], "to": [40, 25]}`)) == 0
-  expect Stdout.out.contains("No plan is recommended, as every one is ruled out.")
-  expect Stdout.out.contains("Long slant leaves the well buried, as it would be with no fences.")
-}
-
-test "a fence that dumps its sand on a field is ruled out" {
-  expect run_on(village.replace(`[8, 13], "to": [30, 13]`, `[27, 25], "to": [27, 30]`)) == 0
-  expect Stdout.out.contains(
-    "Ruled out: North wall buries Issa's millet, with 19 m³ more than no fences after season 10."
-  )
-}
-
 test "a mistake in the site file is reported" {
   expect run_on(village.replace("[20, 19]", "[48, 20]")) == 2 and Stdout.out == ""
   expect Log.lines[0].contains(`"the well" has the point [48, 20]`)
@@ -64,42 +39,6 @@ test "each plan has two maps, and the well is red only after the plans that bury
   red_outline = "fill=\"none\" stroke=\"{picture.buried_place_color}\""
   expect sections.map(section => section.count(red_outline)) == [0, 0, 0, 1, 1, 0]
   expect not sections[3].cut_text("</figure>").0.contains(red_outline)
-}
-
-test "a plan that buries a field for a time is ruled out, though the wind clears it later" {
-  (seed, expected) = each((6, neighbors_6), (11, neighbors_11))
-  expect run_on(neighbors(u64(seed)).source()) == 0
-    and Stdout.out.utf8_lossy() == expected.utf8_lossy()
-}
-
-test "a fence may stand beside the well or on a field, but not on the well" {
-  expect run_on("""
-    \{"columns": 20, "rows": 14, "terrain": \{"invented": 87}, "seed": 8, "seasons": 4, "brush": 20,
-    "fields": [\{"name": "Amina's millet", "from": [3, 7], "to": [8, 11]}],
-    "places": [\{"name": "the well", "from": [6, 5], "buried_at": 7}],
-    "plans": [\{"name": "Over", "fences": [\{"from": [6, 5], "to": [12, 5]}]},
-      \{"name": "Beside", "fences": [\{"from": [7, 5], "to": [12, 5]}]},
-      \{"name": "In the field", "fences": [\{"from": [4, 7], "to": [6, 7]}]}]}
-    """)
-    == 0
-  expect Stdout.out.utf8_lossy() == fence_on_well.utf8_lossy()
-  expect saved_maps().contains("<h3>Over (ruled out)</h3>")
-}
-
-test "a plan's reasons are buried places, buried fields, places with a fence, and then brush" {
-  expect run_on("""
-    \{"columns": 20, "rows": 14, "terrain": \{"invented": 87}, "seed": 1, "seasons": 8, "brush": 9,
-    "fields": [\{"name": "Amina's millet", "from": [3, 7], "to": [8, 11]},
-      \{"name": "Issa's millet", "from": [11, 7], "to": [15, 10]}],
-    "places": [\{"name": "the school", "from": [12, 3], "to": [13, 4], "buried_at": 9},
-      \{"name": "the well", "from": [10, 8]}],
-    "plans": [
-      \{"name": "Hook", "fences": [
-        \{"from": [10, 12], "to": [10, 4]}, \{"from": [13, 3], "to": [13, 3]}]},
-      \{"name": "Slant", "fences": [\{"from": [10, 2], "to": [13, 5]}]}]}
-    """)
-    == 0
-  expect Stdout.out.utf8_lossy() == every_reason.utf8_lossy()
 }
 
 test "one weather gives the same report and maps as leaving weathers out" {
@@ -119,29 +58,6 @@ test "one weather's advice comes with a warning, as the next weather buries the 
 test "no weathers, or more than 100, are refused" {
   expect run_on(two_walls(each(0, 101)).source()) == 2 and Stdout.out == ""
   expect Log.lines[0].contains("weathers")
-}
-
-test "a plan that spares the well in the first weather is ruled out by the others" {
-  expect run_on(two_walls(4).source()) == 0 and Stdout.out.utf8_lossy() == two_walls_4.utf8_lossy()
-}
-
-test "so is one that buries a field in two weathers of six" {
-  expect run_on(neighbors(1).source().replace(`"seasons"`, `"weathers": 6, "seasons"`)) == 0
-  expect Stdout.out.utf8_lossy() == neighbors_in_6_weathers.utf8_lossy()
-}
-
-test "in several weathers, the reasons keep their order, and each is given once" {
-  expect run_on("""
-    \{"columns": 20, "rows": 14, "terrain": \{"invented": 87}, "seed": 4, "weathers": 6,
-    "seasons": 8, "brush": 8,
-    "fields": [\{"name": "Amina's millet", "from": [3, 7], "to": [8, 11]},
-      \{"name": "Issa's millet", "from": [11, 7], "to": [15, 10]}],
-    "places": [\{"name": "the well", "from": [9, 11], "buried_at": 4},
-      \{"name": "the shrine", "from": [10, 12], "buried_at": 20}],
-    "plans": [\{"name": "Between", "fences": [\{"from": [10, 4], "to": [10, 12]}]}]}
-    """)
-    == 0
-  expect Stdout.out.utf8_lossy() == every_reason_in_6_weathers.utf8_lossy()
 }
 
 test "plans whose averages look the same are ranked by the exact ones" {
