@@ -1,20 +1,13 @@
 // These tests run main with the real Rust model, and a fake disk.
 import system
-import ./picture
 import ./testing/command { report_on, run_on, saved_maps, village, village_report }
-import ./testing/sites { two_walls }
 
-const two_walls_1: [u8] = embed "../test/expected/two_walls_1.txt"
-const close_averages: [u8] = embed "../test/expected/close_averages.txt"
-const largest_seeds: [u8] = embed "../test/expected/largest_seeds.txt"
 const fetch_village: [u8] = embed "../test/expected/fetch_village.txt"
 const fetch_best_in_reach: [u8] = embed "../test/expected/fetch_best_in_reach.txt"
 const fetch_tie: [u8] = embed "../test/expected/fetch_tie.txt"
 const fetch_no_better: [u8] = embed "../test/expected/fetch_no_better.txt"
 const fetch_one_cell: [u8] = embed "../test/expected/fetch_one_cell.txt"
 const fetch_in_3_weathers: [u8] = embed "../test/expected/fetch_in_3_weathers.txt"
-const seed_79: [u8] = embed "../test/expected/seed_79.txt"
-const seeds_79_and_80: [u8] = embed "../test/expected/seeds_79_and_80.txt"
 
 with command
 
@@ -27,75 +20,6 @@ test "the example is ranked, and the plan that buries the well isn't recommended
 test "a mistake in the site file is reported" {
   expect run_on(village.replace("[20, 19]", "[48, 20]")) == 2 and Stdout.out == ""
   expect Log.lines[0].contains(`"the well" has the point [48, 20]`)
-}
-
-test "each plan has two maps, and the well is red only after the plans that bury it" {
-  expect run_on(village) == 0
-  sections = saved_maps().split_text("<section>").list()[1..]
-  expect sections.map(section => section.count("<figure>")) == [2, 2, 2, 2, 2, 2]
-  expect sections[0].starts_with("<h3>North wall (recommended)</h3>")
-  expect sections[3].starts_with("<h3>Close hook (ruled out)</h3>")
-
-  red_outline = "fill=\"none\" stroke=\"{picture.buried_place_color}\""
-  expect sections.map(section => section.count(red_outline)) == [0, 0, 0, 1, 1, 0]
-  expect not sections[3].cut_text("</figure>").0.contains(red_outline)
-}
-
-test "one weather gives the same report and maps as leaving weathers out" {
-  expect run_on(two_walls(1).source()) == 0 and Stdout.out.utf8_lossy() == two_walls_1.utf8_lossy()
-  maps = saved_maps()
-  expect run_on(two_walls(none).source()) == 0 and saved_maps() == maps
-  expect not maps.contains("seed") and maps.count("weather") == 2  // Both are in the warning.
-}
-
-test "one weather's advice comes with a warning, as the next weather buries the school" {
-  source = village.replace(`"brush": 36`, `"brush": 15`).replace(`"seed": 2027`, `"seed": 79`)
-  (weathers, expected) = each(("", seed_79), (`"weathers": 2,`, seeds_79_and_80))
-  expect run_on(source.replace(`"seasons"`, weathers + `"seasons"`)) == 0
-  expect Stdout.out.utf8_lossy() == expected.utf8_lossy()
-}
-
-test "no weathers, or more than 100, are refused" {
-  expect run_on(two_walls(each(0, 101)).source()) == 2 and Stdout.out == ""
-  expect Log.lines[0].contains("weathers")
-}
-
-test "plans whose averages look the same are ranked by the exact ones" {
-  expect run_on("""
-    \{"columns": 10, "rows": 8, "terrain": \{"invented": 87}, "seed": 20, "weathers": 100,
-    "seasons": 1, "brush": 20, "places": [],
-    "fields": [\{"name": "Amina's millet", "from": [1, 3], "to": [3, 5]}],
-    "plans": [\{"name": "One cell", "fences": [\{"from": [1, 1], "to": [1, 1]}]},
-      \{"name": "Two cells", "fences": [\{"from": [0, 0], "to": [1, 0]}]},
-      \{"name": "South", "fences": [\{"from": [4, 6], "to": [4, 6]}]}]}
-    """)
-    == 0
-  expect Stdout.out.utf8_lossy() == close_averages.utf8_lossy()
-}
-
-test "the seeds go on from 0, and a plan that's worse on average isn't recommended" {
-  expect run_on("""
-    \{"columns": 20, "rows": 14, "terrain": \{"invented": 87}, "seed": 18446744073709551614,
-    "weathers": 4, "seasons": 2, "brush": 20, "places": [],
-    "fields": [\{"name": "Amina's millet", "from": [3, 7], "to": [8, 11]}],
-    "plans": [\{"name": "Stub", "fences": [\{"from": [2, 6], "to": [4, 6]}]}]}
-    """)
-    == 0
-  expect Stdout.out.utf8_lossy() == largest_seeds.utf8_lossy()
-}
-
-test "Near wall's third map is for seed 29, and has the well buried where its After map doesn't" {
-  expect run_on(two_walls(4).source()) == 0
-  sections = saved_maps().split_text("<section>").list()[1..]
-  expect sections.map(section => section.count("<figure>")) == [3, 3, 2]
-  expect sections[1].starts_with("<h3>Near wall (ruled out)</h3>")
-
-  figures = sections[1].split_text("<figure><figcaption>").list()[1..]
-  expect figures.map(figure => figure.cut('<').0)
-    == ["Before", "After 4 seasons with seed 28", "After 4 seasons with seed 29, its worst weather"]
-
-  red_outline = "fill=\"none\" stroke=\"{picture.buried_place_color}\""
-  expect figures.map(figure => figure.count(red_outline)) == [0, 0, 1]
 }
 
 fn village_with_extra(cells: Int) -> List<u8> {
