@@ -1,26 +1,0 @@
-The Stet and Rust models agreed in every cell, each season for 12 seasons.
-
-Sand on the fields at the end, in cubic meters:
-Plan          Rank  Brush  Amina's millet  Issa's millet  In all  Kept off
-North wall       1     23              10             49      59        96
-Field's edge     2     15              95             43     138        17
-Great wall       -     44              14             14      28       127
-Close hook       -     34               8             28      36       119
-Long slant       -     36              12             32      44       111
-No fences               0             105             50     155         0
-
-Recommended: North wall.
-Fetch 8 more cells of brush and build Great wall, to keep 31 m³ more off the fields than North wall.
-Ruled out: Great wall needs 44 cells of brush, and there's enough for 36.
-Ruled out: Close hook buries the well.
-Ruled out: Long slant buries the well.
-Warning: only one weather was tried, and another may bury a place or a field. Before you build, set "weathers" to 20 or more.
-
-All of the sand, in cubic meters:
-Plan          At first  Blown in  Blown out  At the end
-North wall        1192      2295       1007        2480
-Field's edge      1192      2295       1031        2456
-Great wall        1192      2295        940        2547
-Close hook        1192      2295        992        2495
-Long slant        1192      2295        986        2501
-No fences         1192      2295       1063        2424
