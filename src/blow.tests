@@ -26,7 +26,7 @@ test "a fence shelters the five cells downwind of it, and none upwind" {
     == [:sheltered, :fence, :bare, :bare, :bare, :bare, :bare, :bare]
 }
 
-test "it shelters no more than those once the dune that it was built on has gone" {
+test "a fence shelters only five cells once the dune that it was built on has gone" {
   ground = strip("#.......", [30, 0, 0, 0, 0, 0, 0, 0])
   expect survey(ground, List.filled(8, Size(0)), :west)
     == [:fence, :sheltered, :sheltered, :sheltered, :sheltered, :sheltered, :bare, :bare]

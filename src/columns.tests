@@ -17,7 +17,7 @@ test "names in Latin script get no marks, whatever their accents, signs or space
   expect aligned(rows) == unicode.format_table(rows, [:left, :right, :right, :right])
 }
 
-test "nor does any other Latin letter" {
+test "no Latin letter gets marks" {
   for code in 0..=0x10ffff {
     char = Char.of(u32(code)) else continue
     if unicode.script(char) is :latin { expect isolated("{char}") == "{char}" }

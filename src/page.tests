@@ -3,8 +3,7 @@
 import html as html_reader
 import ./land { Land }
 import ./testing/by_hand { rust_heights }
-
-const long_names_report: Str = embed "../test/expected/long_names.txt"
+import ./testing/sites { Draft, Field, Place, hamlet, wall }
 
 // It's wider than it's high, and has every shade. The tower slumps over the well and over one end
 // of Wall's fence. The plans are ranked in another order than the file's.
@@ -116,7 +115,7 @@ test "every cell of a plan's maps has that plan's sand and fences, before and af
   }
 }
 
-test "that site has every shade, both kinds of fence, and its plans out of order" {
+test "the dune field has every shade, both kinds of fence, and its plans out of order" {
   page = page_of(dune_field(1, 4))
   expect contents(page, "h3") == ["Wall (ruled out)", "Hedge (ruled out)", "No fences"]
   expect Set.of(contents(page, "figure").flat_map(figure => painted(page, figure))).size == 7 + 2
@@ -246,15 +245,36 @@ fn expect_marks_lead_to_names(village: site.Site, figure: Str) {
 }
 
 test "long names can be read at the map's edges, and side by side" {
-  results = study.run(site.parse("""
-    \{"columns": 20, "rows": 14, "terrain": \{"invented": 87}, "seed": 6, "seasons": 1, "brush": 20,
-    "fields": [\{"name": "The women's cooperative millet", "from": [0, 7], "to": [1, 11]}],
-    "places": [\{"name": "the old well by the east track", "from": [19, 13], "buried_at": 9},
-      \{"name": "the cattle trough", "from": [18, 13], "buried_at": 9}],
-    "plans": [\{"name": "Short wall", "fences": [\{"from": [5, 5], "to": [8, 5]}]}]}
-    """))
+  results = Draft {
+    ..hamlet,
+    seed: 6,
+    seasons: 1,
+    fields: [Field { name: "The women's cooperative millet", from: (0, 7), to: (1, 11) }],
+    places: [
+      Place { name: "the old well by the east track", from: (19, 13), buried_at: 9 },
+      Place { name: "the cattle trough", from: (18, 13), buried_at: 9 },
+    ],
+    plans: [wall("Short wall", (5, 5), (8, 5))],
+  }.study()
+
   expect_legible(results)
-  expect report.text(results, ranking.rank(results)) == long_names_report
+  expect report.text(results, ranking.rank(results)) == """
+    The Stet and Rust models agreed in every cell, each season for 1 season.
+
+    Sand on the fields at the end, in cubic meters:
+    Plan        Rank  Brush  The women's cooperative millet  In all  Kept off
+    Short wall     1      4                               5       5         7
+    No fences             0                              12      12         0
+
+    Recommended: Short wall.
+    Warning: only one weather was tried, and another may bury a place or a field. Before you build, set "weathers" to 20 or more.
+
+    All of the sand, in cubic meters:
+    Plan        At first  Blown in  Blown out  At the end
+    Short wall       224       271        127         368
+    No fences        224       271        136         359
+
+    """
 }
 
 table Shape | columns: Int | rows: Int {
@@ -312,7 +332,7 @@ test "the page has the report's tables and conclusions" {
   expect words(between_table_and_maps) == report.conclusions(results, ranked)
 }
 
-test "for several weathers too, it has each of the report's lines in order" {
+test "for several weathers, the page has each of the report's lines in order" {
   results = dune_field(1, 4, weathers: 3)
   page = page_of(results)
   without_maps = page.cut_text("<h2>Maps").0 + page.split_text("</section>").list()[3]

@@ -31,7 +31,7 @@ test "the best plan comes last if it buries a well" {
   expect ranking.entries[2].objections is [:buries_place(_, _), :fences_place(_)]
 }
 
-test "so does one that there isn't brush for" {
+test "the best plan comes last if there isn't brush for it" {
   ranking = ranked([hook, half_hook], brush: 10)
   expect ranking.order() == [1, 0] and ranking.recommended == 1
 }
@@ -57,7 +57,7 @@ test "a trip fetches just what a better plan lacks, if there's that much" {
   expect ranked([half_hook, hook], brush: 10, extra: each(0, 8)).trip is none
 }
 
-test "it's for the best plan that's in reach, and has to beat no fences if none is recommended" {
+test "a trip is for the best plan in reach, and has to beat no fences if none is recommended" {
   (extra, plan, brush) = each((10, 1, 10), (18, 1, 10), (19, 0, 19))
   ranking = ranked([hook, half_hook, []], brush: 0, extra: u64(extra))
   expect ranking.recommended is none

@@ -308,7 +308,7 @@ test "extra_brush only adds a line, for the plan that would be recommended with 
   expect_only_the_fetch_line(walls, brush, extra_brush)
 }
 
-test "so it does for any amounts, where the best walls bury or cross the well" {
+test "extra_brush only adds a line for any amounts, where the best walls bury or cross the well" {
   ends: [(Column, Row); 4] = [(0, 1), (0, 2), (0, 0), (5, 0)]
   walls = Walls { seed: 1, weathers: each(1, 2), buried_at: 3, ends }
   expect_only_the_fetch_line(walls, each(0, 4, 5, 9, 10), each(0, 1, 5, 10))

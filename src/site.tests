@@ -59,7 +59,7 @@ test "there's one weather, unless the file gives 1 to 100" {
   expect parse(small.replace(`"seed"`, with_weathers("{count}"))).weathers == count
 }
 
-test "any other value for weathers is refused by name" {
+test "weathers is refused by name unless it's a whole number from 1 to 100" {
   value = each("0", "101", "-1", "2.5", `"2"`, "null", "true", "[2]", "18446744073709551618")
   expect complaint(`"seed"`, with_weathers(value)).contains("weathers")
 }
@@ -73,7 +73,7 @@ test "there's no extra brush unless the file gives some, which isn't added to th
   expect site.extra_brush == cells and site.brush == 5
 }
 
-test "any other value for extra_brush is refused by name" {
+test "extra_brush is refused by name unless it's a whole number that fits in a u64" {
   value = each("-1", "2.5", `"2"`, "null", "true", "[2]", `{}`, "18446744073709551616")
   expect complaint(`"seed"`, with_extra_brush(value)).contains("extra_brush")
 }
@@ -128,7 +128,7 @@ test "names that read the same are refused, and others aren't" (
   expect accepts([name, other], field: name, well: other)
 }
 
-test "so is a plan that reads as the land with no fences" (way: List<Disguise>) {
+test "a plan whose name reads as No fences is refused" (way: List<Disguise>) {
   expect not accepts([disguised("No fences", way)])
 }
 
@@ -155,7 +155,7 @@ test "the four apostrophes read as one character, and not as another or none" (
   expect accepts([name, other], field: name, well: other)
 }
 
-test "so does the one that's part of a letter" {
+test "an apostrophe that's part of a letter reads as the four others do" {
   expect not accepts(["\u{149}", "{each(Apostrophe.all).text}n"])
 }
 
@@ -167,7 +167,7 @@ test "a misspelled name can't leave a well unprotected" {
   expect complaint("places", "plaices").contains("plaices")
 }
 
-test "nor can a second list of places" {
+test "a second list of places can't leave a well unprotected" {
   expect complaint(`"plans"`, `"places": [], "plans"`).contains("appears twice")
 }
 

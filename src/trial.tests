@@ -68,7 +68,7 @@ test "a map of another size is a mismatch" {
   expect small_trial().next_season() fails Mismatch { season: 0, difference: :cell_count(12, 13) }
 }
 
-test "so is another count at the edge, even if the heights agree" {
+test "another count at the edge is a mismatch, even if the heights agree" {
   var answer = true_answer(small_trial())
   if each(true, false) { answer.blown_in += 1 } else { answer.blown_out += 1 }
   OldModel.run_season.answer_next(answer)

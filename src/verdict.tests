@@ -133,7 +133,7 @@ test "the worst weather is the first that buries anything, even if a later one i
   expect worst_of([(1, 0), (2, 0), (9, 0)]) == 1
 }
 
-test "if none does, it's the first that keeps off least, and not the one with the most sand" {
+test "with no burial, the worst weather is the first that keeps off least, and not the sandiest" {
   expect worst_of([(9, 14), (1, 3), (5, 7), (0, 4)]) == 1
   expect worst_of([(0, 0), (0, 0), (1, 0)]) == 2
 }

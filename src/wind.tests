@@ -2,7 +2,7 @@ test "the real tables pass the check" (seed: u64, season: Size) {
   expect storms_of(seed, season).size == [12, 7, 6, 3][season % 4]
 }
 
-test "the limits themselves are allowed, and so is a calm season" {
+test "wind at the limits is allowed, and so is a calm season" {
   OldModel.storms.answer_next(List.filled(123, RawStorm { bearing: 315, speed: 60 }))
   expect storms_of(1, 0) == List.filled(123, Storm { from: :north_west, speed: 60 })
   OldModel.storms.answer_next([])
