@@ -1,7 +1,7 @@
 // The "Fetch" line, which `extra_brush` may add to the report and the page.
 import /src/testing/command { report_on, run_on, saved_maps, village, village_report }
 import /src/testing/sites {
-  Draft, Place, Plan, hamlet, one_cell, small_plot, two_cells, wall, well,
+  Draft, Place, Plan, hamlet, one_cell, small_plot, two_cells, two_walls, wall, well,
 }
 
 with command
@@ -240,6 +240,33 @@ test "in several weathers, the gain from fetching is the difference of the exact
     """
 }
 
+test "brush isn't fetched for a plan that buries the well only in later weathers" {
+  draft = Draft { ..two_walls(4), brush: 10, extra_brush: 3 }
+  expect report_on(draft.source()) == """
+    The Stet and Rust models agreed in every cell, each season for 4 seasons, in 4 weathers (seeds 28 to 31).
+
+    Sand on the fields at the end, averaged over 4 weathers, in cubic meters:
+    Plan       Rank  Brush  Amina's millet  Issa's millet  In all  Kept off  At least  Burials
+    Near wall     -     13            10.8           69.5    80.3      72.5        69        3
+    Far wall      -     11            20.5           78.5    99.0      53.8        49        0
+    No fences            0            67.3           85.5   152.8       0.0         0        2
+    At least: the least kept off in any weather. Burials: weathers that bury a place or a field.
+
+    No plan is recommended, as every one is ruled out.
+    Fetch 1 more cell of brush and build Far wall, to keep 53.8 m³ more off the fields than no fences, on average.
+    Ruled out: Near wall leaves the well buried in 3 of 4 weathers, first with seed 29. With no fences it's buried in 1 of those.
+    Ruled out: Near wall needs 13 cells of brush, and there's enough for 10.
+    Ruled out: Far wall needs 11 cells of brush, and there's enough for 10.
+
+    All of the sand, added up over 4 weathers, in cubic meters:
+    Plan       At first  Blown in  Blown out  At the end
+    Near wall       896      1178        401        1673
+    Far wall        896      1178        426        1648
+    No fences       896      1178        442        1632
+
+    """
+}
+
 test "a gain that rounds to 0.0 still gets its Fetch line" {
   draft = Draft {
     ..small_plot,
@@ -249,11 +276,27 @@ test "a gain that rounds to 0.0 still gets its Fetch line" {
     plans: [one_cell, two_cells],
   }
 
-  expect run_on(draft.source()) == 0
-  expect Stdout.out.contains(
-    "Recommended: One cell.\nFetch 1 more cell of brush and build Two cells, to keep 0.0 m³ more "
-      + "off the fields than One cell, on average.\n"
-  )
+  expect report_on(draft.source()) == """
+    The Stet and Rust models agreed in every cell, each season for 1 season, in 100 weathers (seeds 20 to 119).
+
+    Sand on the fields at the end, averaged over 100 weathers, in cubic meters:
+    Plan       Rank  Brush  Amina's millet  In all  Kept off  At least  Burials
+    One cell      1      1            45.3    45.3       0.7        -1        0
+    Two cells     -      2            45.3    45.3       0.7        -1        0
+    No fences            0            46.0    46.0       0.0         0        0
+    At least: the least kept off in any weather. Burials: weathers that bury a place or a field.
+
+    Recommended: One cell.
+    Fetch 1 more cell of brush and build Two cells, to keep 0.0 m³ more off the fields than One cell, on average.
+    Ruled out: Two cells needs 2 cells of brush, and there's enough for 1.
+
+    All of the sand, added up over 100 weathers, in cubic meters:
+    Plan       At first  Blown in  Blown out  At the end
+    One cell      15300      9659       4983       19976
+    Two cells     15300      9659       4426       20533
+    No fences     15300      9659       5424       19535
+
+    """
 }
 
 test "less than no extra brush is refused" {

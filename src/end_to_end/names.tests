@@ -1,5 +1,6 @@
 // Which names are refused as reading the same, and how the others are shown.
-import /src/testing/command { report_on, run_on, saved_maps, village }
+import /src/testing/command { refusal_of, report_on, run_on, saved_maps, village }
+import /src/testing/sites { two_walls }
 
 with command
 
@@ -24,6 +25,38 @@ test "a plan can't be called No fences" {
   expect run_on(village.replace("North wall", "No fences")) == 2 and Stdout.out == ""
   expect Log.lines
     == [`dunes: site.json: a plan can't be called "No fences", since that's always tried`]
+}
+
+test "a plan can't be called No fences in another case or spacing" {
+  Fs.files["site.json"] = two_walls(none).source().replace("Far wall", "no  FENCES").bytes
+  expect refusal_of("site.json", "maps.html")
+    == `dunes: site.json: a plan can't be called "No fences", since that's always tried`
+}
+
+test "Arabic names have direction marks in the tables, and none in the sentences" {
+  var draft = two_walls(none)
+  draft.fields[0].name = "أمينة"
+  draft.fields[1].name = "عيسى"
+  draft.plans[0].name = "السور الشمالي"
+  expect report_on(draft.source()) == """
+    The Stet and Rust models agreed in every cell, each season for 4 seasons.
+
+    Sand on the fields at the end, in cubic meters:
+    Plan           Rank  Brush  \u{200e}\u{2068}أمينة\u{2069}\u{200e}  \u{200e}\u{2068}عيسى\u{2069}\u{200e}  In all  Kept off
+    \u{200e}\u{2068}السور الشمالي\u{2069}\u{200e}     1     13     13    64      77        75
+    Far wall          2     11     20    72      92        60
+    No fences                0     74    78     152         0
+
+    Recommended: السور الشمالي.
+    Warning: only one weather was tried, and another may bury a place or a field. Before you build, set "weathers" to 20 or more.
+
+    All of the sand, in cubic meters:
+    Plan           At first  Blown in  Blown out  At the end
+    \u{200e}\u{2068}السور الشمالي\u{2069}\u{200e}       224       303        109         418
+    Far wall            224       303        111         416
+    No fences           224       303        112         415
+
+    """
 }
 
 test "apostrophes are shown as they were typed" {

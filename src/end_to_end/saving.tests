@@ -5,8 +5,8 @@ import io
 import system
 import /src/main
 import /src/old_model { OldModel }
-import /src/testing/command { run_on, village, village_report }
-import /src/testing/sites { neighbors }
+import /src/testing/command { refusal_of, run_on, village, village_report }
+import /src/testing/sites { neighbors, two_walls }
 
 with command
 
@@ -42,6 +42,11 @@ test "the maps never replace the site file" {
   Fs.files[name] = village
   Env.arguments = [name, each(name, "./{name}")]
   expect main.main() == 2 and Fs.files[name] == village
+}
+
+test "a site file that has a page's name is said to be why the maps are refused" {
+  Fs.files["site.html"] = two_walls(none).source().bytes
+  expect refusal_of("site.html", "./site.html") == "dunes: the maps would replace the site file"
 }
 
 test "a second site file is refused as a name for the maps, before any sand is moved" {
@@ -116,6 +121,12 @@ test "the maps are saved in a folder, and its other files are left alone" {
   expect main.main() == 0 and Stdout.out == village_report.bytes
   expect Fs.files["out/maps.html"].contains("<h3>North wall (recommended)</h3>")
   expect Fs.files["out/notes.txt"] == "precious"
+}
+
+test "a folder that's given as the maps' name is called one, though it doesn't end in .html" {
+  Fs.files["site.json"] = two_walls(none).source().bytes
+  Fs.files["out/notes.txt"] = "mine\n"
+  expect refusal_of("site.json", "out") == "dunes: out is a folder, and the maps need a file's name"
 }
 
 test "a slip in the maps' folder is refused before any sand is moved" {

@@ -21,4 +21,13 @@ pub fn report_on(source: [u8]) -> Text {
   Stdout.out.utf8_lossy()
 }
 
+// Runs the command on the files that are there. It has to exit with 2, print no report and change
+// no file. Returns its message.
+pub fn refusal_of(site_name: Str, maps_name: Str) -> Text {
+  before = copy Fs.files
+  Env.arguments = [site_name, maps_name]
+  expect main.main() == 2 and Stdout.out == "" and Fs.files == before
+  Log.lines.join("\n")
+}
+
 pub fn saved_maps() -> Text { Fs.files["maps.html"].utf8_lossy() }
