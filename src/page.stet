@@ -29,8 +29,9 @@ pub fn html(study: Study, ranking: Ranking) -> Html uses nothing {
 
   sections.push(maps_of(study, marks, unfenced_name, none))
 
+  (ranks, budget) = (report.ranking_table(study, ranking), report.budget_table(study, ranking))
   var paragraphs = List<Html>()
-  if report.ranking_note(study) is some(note) { paragraphs.push("<p>{note}</p>") }
+  if ranks.note is some(note) { paragraphs.push("<p>{note}</p>") }
   for sentence in report.conclusions(study, ranking) { paragraphs.push("<p>{sentence}</p>") }
 
   """
@@ -40,16 +41,16 @@ pub fn html(study: Study, ranking: Ranking) -> Html uses nothing {
     {style}
     <h1>Dunes season by season</h1>
     <p>{report.agreement(study)}</p>
-    <h2>{report.ranking_title(study)}</h2>
-    {table_of(report.ranking_rows(study, ranking))}
+    <h2>{ranks.title}</h2>
+    {table_of(ranks.rows)}
     {paragraphs}
     <h2>Maps</h2>
     <p>North is up, and a cell is 2 m square. A line runs from each number to a dot in its field or
     place, and the key under each map has the names.</p>
     {legend()}
     {sections}
-    <h2>{report.budget_title(study)}</h2>
-    {table_of(report.budget_rows(study, ranking))}
+    <h2>{budget.title}</h2>
+    {table_of(budget.rows)}
     </html>
 
     """

@@ -324,7 +324,7 @@ test "the page has the report's tables and conclusions" {
   results = dune_field(1, 4)
   ranked = ranking.rank(results)
   page = page_of(results)
-  rows = report.ranking_rows(results, ranked) + report.budget_rows(results, ranked)
+  rows = report.ranking_table(results, ranked).rows + report.budget_table(results, ranked).rows
   expect contents(page, "tr").map(row => words(row))
     == rows.map(row => row.filter(cell => not cell.is_empty()))
 

@@ -1,10 +1,10 @@
 // Puts a ranking, or the reason that there's none, into words. A slab is a cubic meter.
 import ./burial { FieldBurials, PlaceBurials }
 import ./columns { aligned }
-import ./excess
-import ./ranking { Entry, Ranking, Trip, total_sand }
-import ./site { Field, Place, Site, WeatherCount, unfenced_name }
+import ./ranking { Entry, Ranking, Trip }
+import ./site { Field, Place, Site, WeatherCount }
 import ./study { Study }
+import ./totals { Standing }
 import ./verdict { Objection }
 import ./weather { Parted }
 import ./wind
@@ -14,16 +14,22 @@ const one_weather_warning = "Warning: only one weather was tried, and another ma
 
 type Tenths = Decimal(1)
 
+// The first row has the headings. A note explains any that aren't plain.
+pub data Table { title: Text, rows: List<List<Text>>, note: Text? = none }
+
 pub fn text(study: Study, ranking: Ranking) -> Text uses nothing {
-  note = ranking_note(study).map(line => "{line}\n") else ""
   parts = [
     agreement(study) + "\n",
-    "{ranking_title(study)}:\n" + aligned(ranking_rows(study, ranking)) + note,
+    ranking_table(study, ranking).printed(),
     conclusions(study, ranking).join("\n") + "\n",
-    "{budget_title(study)}:\n" + aligned(budget_rows(study, ranking)),
+    budget_table(study, ranking).printed(),
   ]
 
   parts.join("\n")
+}
+
+fn Table.printed(self) -> Text {
+  "{@title}:\n" + aligned(@rows) + (@note.map(line => "{line}\n") else "")
 }
 
 pub fn agreement(study: Study) -> Text {
@@ -35,49 +41,71 @@ pub fn agreement(study: Study) -> Text {
   "{agreed}, in {site.weathers} weathers (seeds {site.seed} to {site.seed_of(site.weathers - 1)})."
 }
 
-pub fn ranking_title(study: Study) -> Text {
+pub fn ranking_table(study: Study, ranking: Ranking) -> Table {
   count = study.site.weathers
+  standings = totals.standings(study, ranking)
+  var columns: List<List<Text>> = [
+    column("Plan", standings, row => row.name),
+    column("Rank", standings, row => rank_of(row)),
+    column("Brush", standings, row => "{row.brush}"),
+  ]
+
+  for field in study.site.fields {
+    columns.push(
+      column(
+        field.name,
+        standings,
+        row => average(totals.sand_on_field(study, row.plan, field), count),
+      )
+    )
+  }
+
+  columns.push(column("In all", standings, row => average(row.in_all, count)))
+  columns.push(column("Kept off", standings, row => average(row.kept_off, count)))
+
   over = if count == 1 { "" } else { ", averaged over {count} weathers" }
-  "Sand on the fields at the end{over}, in cubic meters"
+  title = "Sand on the fields at the end{over}, in cubic meters"
+  if count == 1 { return Table { title, rows: rows_of(columns) } }
+
+  columns.push(column("At least", standings, row => "{totals.least_kept_off(study, row.plan)}"))
+  columns.push(
+    column("Burials", standings, row => "{totals.weathers_with_burial(study, row.plan)}")
+  )
+  note =
+    "At least: the least kept off in any weather. Burials: weathers that bury a place or a field."
+  Table { title, rows: rows_of(columns), note }
 }
 
-// Explains the columns that the table only has for several weathers.
-pub fn ranking_note(study: Study) -> Text? {
-  if study.site.weathers == 1 { return none }
-
-  "At least: the least kept off in any weather. Burials: weathers that bury a place or a field."
+// A plan that's ruled out has a dash, and no fences has nothing.
+fn rank_of(standing: Standing) -> Text {
+  if standing.rank is some(rank) { "{rank}" } else if standing.plan is none { "" } else { "-" }
 }
 
-// The first row has the headings. A plan that's ruled out has a dash in place of a rank.
-pub fn ranking_rows(study: Study, ranking: Ranking) -> List<List<Text>> {
-  var rows: List<List<Text>> = [["Plan", "Rank", "Brush"]]
-  rows[0].append(study.site.fields.map(field => field.name) + ["In all", "Kept off"])
-  if study.site.weathers > 1 { rows[0].append(["At least", "Burials"]) }
-  for at, entry in ranking.entries {
-    rank = if entry.objections.is_empty() { "{at + 1}" } else { "-" }
-    name = study.site.plans[entry.plan].name
-    rows.push(ranking_row(study, ranking, name, rank, entry.plan))
-  }
+pub fn budget_table(study: Study, ranking: Ranking) -> Table {
+  standings = totals.standings(study, ranking)
+  budgets = standings.map(row => totals.budget(study, row.plan))
+  columns = [
+    column("Plan", standings, row => row.name),
+    column("At first", budgets, row => "{row.at_first}"),
+    column("Blown in", budgets, row => "{row.blown_in}"),
+    column("Blown out", budgets, row => "{row.blown_out}"),
+    column("At the end", budgets, row => "{row.at_end}"),
+  ]
 
-  rows.push(ranking_row(study, ranking, unfenced_name, "", none))
-  rows
+  count = study.site.weathers
+  over = if count == 1 { "" } else { ", added up over {count} weathers" }
+  Table { title: "All of the sand{over}, in cubic meters", rows: rows_of(columns) }
 }
 
-fn ranking_row(study: Study, ranking: Ranking, name: Str, rank: Str, plan: Size?) -> List<Text> {
-  (site, weathers) = (study.site, study.weathers)
-  total = total_sand(study, plan)
-  on_fields =
-    site.fields.map(field => weathers.sum(weather => excess.sand_on(field, weather.trial(plan))))
-  var row: List<Text> = [name, rank, "{weathers[0].trial(plan).land.brush()}"]
-  for sum in on_fields + [total, ranking.unfenced_sand - total] {
-    row.push(average(sum, site.weathers))
-  }
+// Returns the heading, and under it a cell for each row.
+fn column<Row>(heading: Str, rows: [Row], cell: fn(Row) -> Text) -> List<Text> {
+  var cells: List<Text> = [heading]
+  for row in rows { cells.push(cell(row)) }
+  cells
+}
 
-  if site.weathers == 1 { return row }
-
-  least = weathers.map(weather => verdict.kept_off(site, weather, plan)).min()
-    else panic("there's a weather")
-  row + ["{least}", "{weathers.count(weather => burial.is_any_buried(site, weather, plan))}"]
+fn rows_of(columns: [List<Text>]) -> List<List<Text>> {
+  List.filled_by(columns[0].size, at => columns.map(cells => copy cells[at]))
 }
 
 // One weather's sand is a whole number. An average has one decimal, with halves away from zero.
@@ -85,34 +113,6 @@ fn average(sum: Int, weathers: WeatherCount) -> Text {
   if weathers == 1 { return "{sum}" }
 
   (Tenths.from_ratio(sum, weathers, :half_up) else panic("no map holds that much sand")).text()
-}
-
-pub fn budget_title(study: Study) -> Text {
-  count = study.site.weathers
-  over = if count == 1 { "" } else { ", added up over {count} weathers" }
-  "All of the sand{over}, in cubic meters"
-}
-
-pub fn budget_rows(study: Study, ranking: Ranking) -> List<List<Text>> {
-  var rows: List<List<Text>> = [["Plan", "At first", "Blown in", "Blown out", "At the end"]]
-  for entry in ranking.entries {
-    rows.push(budget_row(study, study.site.plans[entry.plan].name, entry.plan))
-  }
-
-  rows + [budget_row(study, unfenced_name, none)]
-}
-
-fn budget_row(study: Study, name: Str, plan: Size?) -> List<Text> {
-  var at_first = 0, blown_in = 0, blown_out = 0, at_end = 0
-  for weather in study.weathers {
-    sand = weather.trial(plan).sand
-    at_first += sand.first_total
-    blown_in += sand.blown_in
-    blown_out += sand.blown_out
-    at_end += sand.heights.sum()
-  }
-
-  [name, "{at_first}", "{blown_in}", "{blown_out}", "{at_end}"]
 }
 
 // The recommendation, any trip for more brush, a sentence for each objection to a plan, and then a

@@ -196,9 +196,9 @@ test "the tables have the averages, the least and the sums of what each seed giv
   results = study.run(village)
   ranked = ranking.rank(results)
   alone = List.filled_by(sketch.weathers, at => study.run(sketch.site(sketch.seed +% u64(at), 1)))
-  rankings = alone.map(one => ranking_rows(one, ranking.rank(one)))
-  budgets = alone.map(one => budget_rows(one, ranking.rank(one)))
-  for row in ranking_rows(results, ranked)[1..] {
+  rankings = alone.map(one => ranking_table(one, ranking.rank(one)).rows)
+  budgets = alone.map(one => budget_table(one, ranking.rank(one)).rows)
+  for row in ranking_table(results, ranked).rows[1..] {
     for column in 3..7 {
       expect row[column] == in_tenths(column_of(rankings, row[0], column).sum(), sketch.weathers)
     }
@@ -211,7 +211,7 @@ test "the tables have the averages, the least and the sums of what each seed giv
     expect row[2] == "{ground.brush()}" and row[8] == "{burials}"
   }
 
-  for row in budget_rows(results, ranked)[1..] {
+  for row in budget_table(results, ranked).rows[1..] {
     sums = List.filled_by(4, at => column_of(budgets, row[0], at + 1).sum())
     expect row[1..] == sums.map(sum => "{sum}") and sums[0] + sums[1] - sums[2] == sums[3]
   }
@@ -274,7 +274,7 @@ fn Walls.fetch_line(self, brush: Int, extra_brush: Int) -> Text? {
 
   lacking = 10 - @ends[best].0 - brush
   expect 1 <= lacking <= extra_brush
-  gain = total_sand(results, now) - total_sand(results, best)
+  gain = ranking.total_sand(results, now) - ranking.total_sand(results, best)
   start = "Fetch {lacking.with_noun("more cell")} of brush and build Wall {best}, to keep"
   than = "m³ more off the fields than {now.map(plan => "Wall {plan}") else "no fences"}"
   if @weathers == 1 { return "{start} {gain} {than}." }
@@ -325,7 +325,7 @@ test "no brush is fetched for a plan that buries one field, though it keeps more
   ends: [(Column, Row); 4] = [(0, 4), (9, 0), (9, 0), (9, 0)]
   results = Walls { seed: 1, weathers: 1, buried_at: 6, ends }.study(1, 9)
   ranked = ranking.rank(results)
-  expect total_sand(results, 0) < total_sand(results, ranked.recommended)
+  expect ranking.total_sand(results, 0) < ranking.total_sand(results, ranked.recommended)
   expect conclusions(results, ranked)[1..] == [
     "Ruled out: Wall 0 buries East, with 5 m³ more than no fences after season 2.",
     "Ruled out: Wall 0 needs 10 cells of brush, and there's enough for 1.",
