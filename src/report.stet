@@ -1,18 +1,16 @@
 // Puts a ranking, or the reason that there's none, into words. A slab is a cubic meter.
-import ./burial { FieldBurials, PlaceBurials }
+//
+// totals.stet works out the tables' numbers, and wording.stet has the phrases that depend on how
+// many weathers were run.
 import ./columns { aligned }
 import ./ranking { Entry, Ranking, Trip }
-import ./site { Field, Place, Site, WeatherCount }
+import ./site { Site }
 import ./study { Study }
 import ./totals { Standing }
 import ./verdict { Objection }
 import ./weather { Parted }
 import ./wind
-
-const one_weather_warning = "Warning: only one weather was tried, and another may bury a place or "
-  + `a field. Before you build, set "weathers" to 20 or more.`
-
-type Tenths = Decimal(1)
+import ./wording { Wording }
 
 // The first row has the headings. A note explains any that aren't plain.
 pub data Table { title: Text, rows: List<List<Text>>, note: Text? = none }
@@ -33,16 +31,13 @@ fn Table.printed(self) -> Text {
 }
 
 pub fn agreement(study: Study) -> Text {
-  site = study.site
-  agreed = "The Stet and Rust models agreed in every cell, each season for "
-    + site.seasons.with_noun("season", "seasons")
-  if site.weathers == 1 { return "{agreed}." }
-
-  "{agreed}, in {site.weathers} weathers (seeds {site.seed} to {site.seed_of(site.weathers - 1)})."
+  seasons = study.site.seasons.with_noun("season", "seasons")
+  "The Stet and Rust models agreed in every cell, each season for {seasons}"
+    + "{Wording.for_site(study.site).which_weathers}."
 }
 
 pub fn ranking_table(study: Study, ranking: Ranking) -> Table {
-  count = study.site.weathers
+  words = Wording.for_site(study.site)
   standings = totals.standings(study, ranking)
   var columns: List<List<Text>> = [
     column("Plan", standings, row => row.name),
@@ -55,18 +50,18 @@ pub fn ranking_table(study: Study, ranking: Ranking) -> Table {
       column(
         field.name,
         standings,
-        row => average(totals.sand_on_field(study, row.plan, field), count),
+        row => words.sand_per_weather(totals.sand_on_field(study, row.plan, field)),
       )
     )
   }
 
-  columns.push(column("In all", standings, row => average(row.in_all, count)))
-  columns.push(column("Kept off", standings, row => average(row.kept_off, count)))
+  columns.push(column("In all", standings, row => words.sand_per_weather(row.in_all)))
+  columns.push(column("Kept off", standings, row => words.sand_per_weather(row.kept_off)))
 
-  over = if count == 1 { "" } else { ", averaged over {count} weathers" }
-  title = "Sand on the fields at the end{over}, in cubic meters"
-  if count == 1 { return Table { title, rows: rows_of(columns) } }
+  title = "Sand on the fields at the end{words.averaged_over}, in cubic meters"
+  if study.site.weathers == 1 { return Table { title, rows: rows_of(columns) } }
 
+  // These two compare the weathers with each other.
   columns.push(column("At least", standings, row => "{totals.least_kept_off(study, row.plan)}"))
   columns.push(
     column("Burials", standings, row => "{totals.weathers_with_burial(study, row.plan)}")
@@ -92,8 +87,7 @@ pub fn budget_table(study: Study, ranking: Ranking) -> Table {
     column("At the end", budgets, row => "{row.at_end}"),
   ]
 
-  count = study.site.weathers
-  over = if count == 1 { "" } else { ", added up over {count} weathers" }
+  over = Wording.for_site(study.site).added_up_over
   Table { title: "All of the sand{over}, in cubic meters", rows: rows_of(columns) }
 }
 
@@ -108,29 +102,23 @@ fn rows_of(columns: [List<Text>]) -> List<List<Text>> {
   List.filled_by(columns[0].size, at => columns.map(cells => copy cells[at]))
 }
 
-// One weather's sand is a whole number. An average has one decimal, with halves away from zero.
-fn average(sum: Int, weathers: WeatherCount) -> Text {
-  if weathers == 1 { return "{sum}" }
-
-  (Tenths.from_ratio(sum, weathers, :half_up) else panic("no map holds that much sand")).text()
-}
-
 // The recommendation, any trip for more brush, a sentence for each objection to a plan, and then a
 // warning if all of that rests on one weather.
 pub fn conclusions(study: Study, ranking: Ranking) -> List<Text> {
+  words = Wording.for_site(study.site)
   var sentences: List<Text> = [recommendation(study, ranking)]
   if ranking.trip is some(trip) {
-    sentences.push(fetching(study.site, trip, ranking.recommended))
+    sentences.push(fetching(study.site, words, trip, ranking.recommended))
   }
 
   for entry in ranking.entries {
     name = study.site.plans[entry.plan].name
     for objection in entry.objections {
-      sentences.push("Ruled out: {name} {describe(study, entry, objection)}.")
+      sentences.push("Ruled out: {name} {describe(study.site, words, entry, objection)}.")
     }
   }
 
-  if study.site.weathers == 1 { sentences.push(one_weather_warning) }
+  if words.warning is some(warning) { sentences.push(warning) }
   sentences
 }
 
@@ -144,42 +132,21 @@ fn recommendation(study: Study, ranking: Ranking) -> Text {
   }
 }
 
-fn fetching(site: Site, trip: Trip, recommended: Size?) -> Text {
+fn fetching(site: Site, words: Wording, trip: Trip, recommended: Size?) -> Text {
   cells = if trip.brush == 1 { "cell" } else { "cells" }
   rival = if recommended is some(plan) { site.plans[plan].name } else { "no fences" }
-  ending = if site.weathers == 1 { "" } else { ", on average" }
+  saved = words.sand_per_weather(trip.sand_saved)
   "Fetch {trip.brush} more {cells} of brush and build {site.plans[trip.plan].name}, to keep "
-    + "{average(trip.sand_saved, site.weathers)} m³ more off the fields than {rival}{ending}."
+    + "{saved} m³ more off the fields than {rival}{words.on_average}."
 }
 
-fn describe(study: Study, entry: Entry, objection: Objection) -> Text {
+fn describe(site: Site, words: Wording, entry: Entry, objection: Objection) -> Text {
   match objection {
-    :buries_place(place, burials) => buried_place(study.site, place, burials)
-    :buries_field(field, burials) => buried_field(study.site, field, burials)
+    :buries_place(place, burials) => words.buried_place(site, place, burials)
+    :buries_field(field, burials) => words.buried_field(site, field, burials)
     :fences_place(place) => "runs a fence over {place.name}"
-    :needs_more_brush =>
-      "needs {entry.brush} cells of brush, and there's enough for {study.site.brush}"
+    :needs_more_brush => "needs {entry.brush} cells of brush, and there's enough for {site.brush}"
   }
-}
-
-fn buried_place(site: Site, place: Place, burials: PlaceBurials) -> Text {
-  if site.weathers == 1 {
-    if burials.unfenced_too == 0 { return "buries {place.name}" }
-    return "leaves {place.name} buried, as it would be with no fences"
-  }
-
-  buried = "leaves {place.name} buried in {burials.count} of {site.weathers} weathers, "
-    + "first with seed {site.seed_of(burials.first_weather)}"
-  if burials.unfenced_too == 0 { return buried }
-  "{buried}. With no fences it's buried in {burials.unfenced_too} of those"
-}
-
-fn buried_field(site: Site, field: Field, burials: FieldBurials) -> Text {
-  worst = "with {burials.worst.slabs} m³ more than no fences after season {burials.worst.season}"
-  if site.weathers == 1 { return "buries {field.name}, {worst}" }
-
-  "buries {field.name} in {burials.count} of {site.weathers} weathers, "
-    + "at worst {worst} with seed {site.seed_of(burials.worst_weather)}"
 }
 
 pub fn parting(parted: Parted) -> Text {

@@ -1,7 +1,8 @@
 import ./grid { Point }
 import ./land { Land }
 import ./page
-import ./testing/by_hand { rust_heights }
+import ./site { Field }
+import ./testing/by_hand { in_tenths, rust_heights }
 import ./testing/sites { Draft, Fence, bare, half_hook, hook, lettered, wall }
 import ./trial { Crossings, Difference, Mismatch, Trial }
 
@@ -222,20 +223,6 @@ fn column_of(tables: [List<List<Text>>], plan: Str, column: Size) -> List<Int> {
   tables.map(
     rows => rows.first_where(row => row[0] == plan)?.get(column)?.to_int() else panic("no number")
   )
-}
-
-fn in_tenths(sum: Int, count: Int) -> Text {
-  tenths = (20 * sum.abs() + count) / (2 * count)
-  "{if sum < 0 and tenths > 0 { "-" } else { "" }}{tenths / 10}.{tenths % 10}"
-}
-
-test "an average's halves go away from zero, and it's never -0.0" {
-  expect [1, -1, 3, -3, 0, 40].map(sum => average(sum, 4))
-    == ["0.3", "-0.3", "0.8", "-0.8", "0.0", "10.0"]
-  expect [-4, -5, 115, 995].map(sum => average(sum, 100)) == ["0.0", "-0.1", "1.2", "10.0"]
-  for weathers in 2..=100 {
-    for sum in -200..=200 { expect average(sum, weathers) == in_tenths(sum, weathers) }
-  }
 }
 
 type Row = Int where 0 <= it <= 4

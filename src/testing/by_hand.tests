@@ -12,3 +12,9 @@ pub fn rust_heights(ground: Land, seed: u64, seasons: Size) -> List<List<Size>> 
 
   history
 }
+
+// An average with one decimal, and halves away from zero.
+pub fn in_tenths(sum: Int, count: Int) -> Text {
+  tenths = (20 * sum.abs() + count) / (2 * count)
+  "{if sum < 0 and tenths > 0 { "-" } else { "" }}{tenths / 10}.{tenths % 10}"
+}
