@@ -1,5 +1,5 @@
 // When a plan buries a marked place or a field, and in which of the weathers.
-import ./excess { Excess, are_worst, extra_after, is_worst }
+import ./excess { Excess, are_greatest, extra_after, is_greatest }
 import ./site { Field, Place, Site }
 import ./trial { Trial }
 import ./weather { Weather }
@@ -10,8 +10,9 @@ const cells_per_burying_slab = 5
 // `count` weathers bury the place, and `unfenced_too` of those bury it with no fences as well.
 pub data PlaceBurials { count: Size, unfenced_too: Size, first_weather: Size }
 
-// `count` weathers bury the field, and `worst` is its greatest excess in any of them.
-pub data FieldBurials { count: Size, worst: Excess, worst_weather: Size }
+// `count` weathers bury the field. The one with its greatest excess needn't be the plan's worst
+// weather, which `verdict.worst_weather` picks by another rule.
+pub data FieldBurials { count: Size, greatest_excess: Excess, weather_of_greatest: Size }
 
 // What the claims mean. These are written from README.md and NOTES.md, apart from the code below.
 pub spec fn spares_place(place: Place, trial: Trial) -> Bool {
@@ -61,43 +62,45 @@ spec fn stays_under(slabs: Int, weather: Weather, plan: Size, field: Field) -> B
 
 pub spec fn FieldBurials.are_true(self, field: Field, weathers: [Weather], plan: Size) -> Bool {
   @count == weathers.count(weather => not spares_field_in(weather, plan, field))
-    and weathers.get(@worst_weather) is some(worst)
-    and not spares_field_in(worst, plan, field)
-    and worst.fenced.get(plan) is some(trial)
-    and is_worst(@worst, field, trial.history, worst.unfenced.history)
-    and (every weather in weathers { stays_under(@worst.slabs + 1, weather, plan, field) })
-    and every earlier in 0..@worst_weather {
-      stays_under(@worst.slabs, weathers[earlier], plan, field)
+    and weathers.get(@weather_of_greatest) is some(deepest)
+    and not spares_field_in(deepest, plan, field)
+    and deepest.fenced.get(plan) is some(trial)
+    and is_greatest(@greatest_excess, field, trial.history, deepest.unfenced.history)
+    and (every weather in weathers {
+      stays_under(@greatest_excess.slabs + 1, weather, plan, field)
+    })
+    and every earlier in 0..@weather_of_greatest {
+      stays_under(@greatest_excess.slabs, weathers[earlier], plan, field)
     }
 }
 
-// Whether the weather has this plan's worst excess for each of these fields.
-pub spec fn has_worst(weather: Weather, plan: Size, fields: [Field]) -> Bool {
+// Whether the weather has this plan's greatest excess for each of these fields.
+pub spec fn has_greatest_excesses(weather: Weather, plan: Size, fields: [Field]) -> Bool {
   weather.fenced.get(plan) is some(trial)
-    and weather.worst.get(plan) is some(worst)
-    and are_worst(worst, fields, trial.history, weather.unfenced.history)
+    and weather.greatest_excesses.get(plan) is some(excesses)
+    and are_greatest(excesses, fields, trial.history, weather.unfenced.history)
 }
 
-pub fn is_buried(place: Place, trial: Trial) -> Bool {
+pub fn is_place_buried(place: Place, trial: Trial) -> Bool {
   claim result == not spares_place(place, trial)
 
   place.cells.any(cell => trial.peaks[cell] - trial.land.first_heights[cell] >= place.buried_at)
 }
 
-fn is_sacrificed(field: Field, worst: Excess) -> Bool {
-  worst.slabs * cells_per_burying_slab >= field.cells.size
+fn is_field_buried(field: Field, greatest_excess: Excess) -> Bool {
+  greatest_excess.slabs * cells_per_burying_slab >= field.cells.size
 }
 
 // Fields are compared with no fences, so the land with no fences can only bury a place.
 pub fn is_any_buried(site: Site, weather: Weather, plan: Size?) -> Bool {
-  proved require if plan is some(at) { has_worst(weather, at, site.fields) }
+  proved require if plan is some(at) { has_greatest_excesses(weather, at, site.fields) }
   claim if plan is some(at) { result == not buries_nothing(site, weather, at) }
 
-  if site.places.any(place => is_buried(place, weather.trial(plan))) { return true }
+  if site.places.any(place => is_place_buried(place, weather.trial(plan))) { return true }
 
   fenced = plan else return false
   for at, field in site.fields {
-    if is_sacrificed(field, weather.worst[fenced][at]) { return true }
+    if is_field_buried(field, weather.greatest_excesses[fenced][at]) { return true }
   }
 
   false
@@ -111,27 +114,30 @@ pub fn of_place(place: Place, weathers: [Weather], plan: Size) -> PlaceBurials? 
   }
 
   PlaceBurials {
-    first_weather: try weathers.find_where(weather => is_buried(place, weather.fenced[plan])),
-    count: weathers.count(weather => is_buried(place, weather.fenced[plan])),
+    first_weather: try weathers.find_where(weather => is_place_buried(place, weather.fenced[plan])),
+    count: weathers.count(weather => is_place_buried(place, weather.fenced[plan])),
     unfenced_too: weathers.count(
-      weather => is_buried(place, weather.fenced[plan]) and is_buried(place, weather.unfenced)
+      weather => is_place_buried(place, weather.fenced[plan])
+        and is_place_buried(place, weather.unfenced)
     ),
   }
 }
 
-// The same for `fields[at]`. Of weathers that tie for the worst excess, the earliest is kept.
+// The same for `fields[at]`. Of weathers that tie for the greatest excess, the earliest is kept.
 pub fn of_field(fields: [Field], at: Size, weathers: [Weather], plan: Size) -> FieldBurials? {
   proved require at < fields.size
-  proved require every weather in weathers { has_worst(weather, plan, fields) }
+  proved require every weather in weathers { has_greatest_excesses(weather, plan, fields) }
   claim (result is none) == every weather in weathers { spares_field_in(weather, plan, fields[at]) }
   claim every burials: FieldBurials {
     (result == burials) == burials.are_true(fields[at], weathers, plan)
   }
 
-  worst_weather = try weathers.find_max_by(weather => weather.worst[plan][at].slabs)
-  worst = weathers[worst_weather].worst[plan][at]
-  if not is_sacrificed(fields[at], worst) { return none }
+  weather_of_greatest =
+    try weathers.find_max_by(weather => weather.greatest_excesses[plan][at].slabs)
+  greatest_excess = weathers[weather_of_greatest].greatest_excesses[plan][at]
+  if not is_field_buried(fields[at], greatest_excess) { return none }
 
-  count = weathers.count(weather => is_sacrificed(fields[at], weather.worst[plan][at]))
-  FieldBurials { count, worst, worst_weather }
+  count =
+    weathers.count(weather => is_field_buried(fields[at], weather.greatest_excesses[plan][at]))
+  FieldBurials { count, greatest_excess, weather_of_greatest }
 }

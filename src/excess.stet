@@ -24,7 +24,7 @@ pub spec fn extra_after(
 }
 
 // Whether this is a real excess, the greatest of any season, and the earliest on a tie.
-pub spec fn is_worst(
+pub spec fn is_greatest(
   excess: Excess,
   field: Field,
   fenced: [List<Size>],
@@ -40,7 +40,7 @@ pub spec fn is_worst(
     })
 }
 
-pub spec fn are_worst(
+pub spec fn are_greatest(
   excesses: [Excess],
   fields: [Field],
   fenced: [List<Size>],
@@ -48,7 +48,7 @@ pub spec fn are_worst(
 ) -> Bool {
   opaque
   excesses.size == fields.size
-    and every at, field in fields { is_worst(excesses[at], field, fenced, unfenced) }
+    and every at, field in fields { is_greatest(excesses[at], field, fenced, unfenced) }
 }
 
 pub fn sand_on(field: Field, trial: Trial) -> Int {
@@ -60,21 +60,21 @@ pub fn sand_on(field: Field, trial: Trial) -> Int {
   total
 }
 
-// Brings each field's worst excess up to date, once both trials have run another season.
-pub fn worst_so_far(
+// Brings each field's greatest excess up to date, once both trials have run another season.
+pub fn greatest_so_far(
   earlier: [Excess],
   fields: [Field],
   trial: Trial,
   unfenced: Trial,
 ) -> List<Excess> {
   proved require trial.seasons_run == unfenced.seasons_run
-  proved require are_worst(
+  proved require are_greatest(
     earlier,
     fields,
     trial.history[..trial.seasons_run],
     unfenced.history[..trial.seasons_run],
   )
-  claim are_worst(result, fields, trial.history, unfenced.history)
+  claim are_greatest(result, fields, trial.history, unfenced.history)
 
   List.filled_by(fields.size, at => {
     slabs = sand_on(fields[at], trial) - sand_on(fields[at], unfenced)

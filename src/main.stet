@@ -50,7 +50,7 @@ table Cause       | exit_code: u8 {
 
 type Failure { cause: Cause, message: Text }
 
-fn read_site(options: Options) -> site.Site {
+fn load_site(options: Options) -> site.Site {
   source = io.read(options.site.path()) catch e {
     fail Failure { cause: :bad_input, message: "{e}" }
   }
@@ -164,7 +164,7 @@ fn run(options: Options) {
   claim after ranking.rank(_) returned _ { io.write_stdout called }
 
   check_maps_name(options)
-  results = try_plans(read_site(options))
+  results = try_plans(load_site(options))
   ranked = ranking.rank(results)
   var losses = List<Text>()
   save_no_follow(options.maps.path(), page.html(results, ranked).text()) catch e {

@@ -61,7 +61,7 @@ pub fn draw(site: Site, site_marks: [Mark], trial: Trial, title: Str) -> Html {
   }
 
   for place in site.places {
-    color = if burial.is_buried(place, trial) { buried_place_color } else { place_color }
+    color = if burial.is_place_buried(place, trial) { buried_place_color } else { place_color }
     features.push(Feature { name: place.name, cells: place.cells, color })
   }
 

@@ -28,12 +28,12 @@ test "a plan with no fences has exactly the luck of the unfenced land" {
   again = run(two_plans())
   expect again.site == study.site
     and state(again.weathers[0].unfenced) == state(study.weathers[0].unfenced)
-  expect again.weathers[0].worst == study.weathers[0].worst
+  expect again.weathers[0].greatest_excesses == study.weathers[0].greatest_excesses
   expect again.weathers[0].fenced.map(trial => state(trial))
     == study.weathers[0].fenced.map(trial => state(trial))
 }
 
-test "of seasons that tie for a field's worst excess, the earliest is kept" {
+test "of seasons that tie for a field's greatest excess, the earliest is kept" {
   // One season blows, and then both models are becalmed.
   one_season = run(two_plans(seasons: 1))
   first = OldModel.run_season.calls.filter_map(call => call.result)
@@ -44,8 +44,8 @@ test "of seasons that tie for a field's worst excess, the earliest is kept" {
   calm = first.map(end => SeasonEnd { ..end, blown_in: 0, blown_out: 0 })
   for answer in first + calm + calm { OldModel.run_season.answer_next(answer) }
 
-  expect one_season.weathers[0].worst[1][1].season == 1
-    and run(two_plans()).weathers[0].worst == one_season.weathers[0].worst
+  expect one_season.weathers[0].greatest_excesses[1][1].season == 1
+    and run(two_plans()).weathers[0].greatest_excesses == one_season.weathers[0].greatest_excesses
 }
 
 test "the Rust tables give every plan the same storms in a season" {
@@ -86,7 +86,8 @@ test "each weather gives exactly the sand that its seed gives alone" (
   expect together.size == weathers
   for at, weather in together {
     alone = run(two_plans(seasons, seed +% u64(at))).weathers[0]
-    expect state(weather.unfenced) == state(alone.unfenced) and weather.worst == alone.worst
+    expect state(weather.unfenced) == state(alone.unfenced)
+      and weather.greatest_excesses == alone.greatest_excesses
     expect weather.fenced.map(trial => state(trial)) == alone.fenced.map(trial => state(trial))
   }
 }

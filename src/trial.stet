@@ -73,22 +73,22 @@ pub fn Trial.next_season(self) -> Trial {
   claim if succeeds { result.history == @history + [result.sand.heights] }
 
   // The only wind that moves sand is this seed's for this season, once all of it has been checked.
-  claim before Trial.weather(trial, storms) {
+  claim before Trial.after_storms(trial, storms) {
     trial == self and last wind.storms_of(@seed, @seasons_run) returned storms
   }
 
   claim never uses blow.blow except [run_storm]
-  claim never uses run_storm except [Trial.weather]
+  claim never uses run_storm except [Trial.after_storms]
 
   // The new sand and peaks are the ones that those storms left.
   claim if succeeds {
-    last Trial.weather returned left and result.sand == left.0 and result.peaks == left.1
+    last Trial.after_storms returned left and result.sand == left.0 and result.peaks == left.1
   }
 
   // A mismatch is real, is in this season, and has each model's own numbers.
   claim if fails Mismatch(mismatch) {
     mismatch.season == @seasons_run
-      and last Trial.weather returned left
+      and last Trial.after_storms returned left
       and last OldModel.run_season(@land, @sand.heights, @seed, @seasons_run) returned rust
       and is_first_difference(
         mismatch.difference,
@@ -105,7 +105,7 @@ pub fn Trial.next_season(self) -> Trial {
   claim never uses Sand.new
 
   season = @seasons_run
-  (sand, peaks) = @weather(wind.storms_of(@seed, season))
+  (sand, peaks) = @after_storms(wind.storms_of(@seed, season))
   rust = OldModel.run_season(@land, @sand.heights, @seed, season)
   crossings = Crossings {
     blown_in: sand.blown_in - @sand.blown_in,
@@ -126,7 +126,7 @@ pub fn Trial.next_season(self) -> Trial {
 }
 
 // Returns the sand and the peaks after the next season's storms.
-fn Trial.weather(self, storms: [Storm]) -> (Sand, List<Size>) {
+fn Trial.after_storms(self, storms: [Storm]) -> (Sand, List<Size>) {
   claim result.0.first_total == @sand.first_total and is_at_least(result.1, result.0.heights)
 
   // Each storm blows once, in order, with luck that doesn't depend on the plan.

@@ -1,6 +1,7 @@
 // Judges one plan: how much sand it leaves on the fields, and whether anything rules it out.
 import ./burial {
-  FieldBurials, PlaceBurials, buries_nothing, has_worst, spares_field_in, spares_place_in,
+  FieldBurials, PlaceBurials, buries_nothing, has_greatest_excesses, spares_field_in,
+  spares_place_in,
 }
 import ./excess { sand_on, slabs_on }
 import ./land { Land }
@@ -73,7 +74,7 @@ pub fn kept_off(site: Site, weather: Weather, plan: Size?) -> Int {
 // Returns the first weather in which the plan buries anything. If there's none, it's the one in
 // which the plan kept off least, and the earliest on a tie.
 pub fn worst_weather(site: Site, weathers: [Weather], plan: Size) -> Size {
-  proved require every weather in weathers { has_worst(weather, plan, site.fields) }
+  proved require every weather in weathers { has_greatest_excesses(weather, plan, site.fields) }
   claim result < weathers.size
   claim every at in 0..result { buries_nothing(site, weathers[at], plan) }
   claim if buries_nothing(site, weathers[result], plan) {
@@ -96,7 +97,7 @@ fn is_fenced_over(place: Place, land: Land) -> Bool {
 }
 
 pub fn objections(site: Site, weathers: [Weather], plan: Size) -> List<Objection> {
-  proved require every weather in weathers { has_worst(weather, plan, site.fields) }
+  proved require every weather in weathers { has_greatest_excesses(weather, plan, site.fields) }
   claim result.is_empty() == is_allowed(site, weathers, plan)
   claim result.all(objection => objection is :needs_more_brush) == is_safe(site, weathers, plan)
 

@@ -1,4 +1,4 @@
-import ./burial { is_buried }
+import ./burial { is_place_buried }
 import ./excess { Excess }
 import ./grid { Grid }
 import ./old_model { OldModel, RawStorm, SeasonEnd }
@@ -37,8 +37,8 @@ fn two_fields(brush: Size = 0) -> Site {
 
 // A weather in which the site's one plan has this trial.
 fn weather_of(village: Site, trial: Trial, unfenced: Trial) -> Weather {
-  worst = village.fields.map(field => at_start(sand_on(field, trial) - sand_on(field, unfenced)))
-  Weather { unfenced, fenced: [trial], worst: [worst] }
+  excesses = village.fields.map(field => at_start(sand_on(field, trial) - sand_on(field, unfenced)))
+  Weather { unfenced, fenced: [trial], greatest_excesses: [excesses] }
 }
 
 // The objections to a plan that has these heights, where no fences has a slab on each cell.
@@ -51,7 +51,7 @@ fn objections_to(heights: [Size], brush: Size = 0) -> List<Objection> {
 fn at_start(slabs: Int) -> Excess { Excess { slabs, season: 0 } }
 
 fn once(slabs: Int) -> FieldBurials {
-  FieldBurials { count: 1, worst: at_start(slabs), worst_weather: 0 }
+  FieldBurials { count: 1, greatest_excess: at_start(slabs), weather_of_greatest: 0 }
 }
 
 expect sand_on_fields(two_fields(), lying([1, 0, 0, 0, 2, 4, 0, 0, 0, 0, 8, 16])) == 15
@@ -74,9 +74,9 @@ test "a place is buried by what any one of its cells gains, and not by what was 
   trial = lying([15, 4, 4]).next_season()
 
   well = Place { name: "Well", cells: [2, 1], buried_at: 3 }
-  expect is_buried(well, trial)
-  expect not is_buried(Place { ..well, buried_at: 4 }, trial)
-  expect not is_buried(Place { ..well, cells: [0, 2] }, trial)
+  expect is_place_buried(well, trial)
+  expect not is_place_buried(Place { ..well, buried_at: 4 }, trial)
+  expect not is_place_buried(Place { ..well, cells: [0, 2] }, trial)
 
   with_well = strip_site(
     [15, 4, 4],
@@ -115,7 +115,7 @@ test "a field is compared with no fences in the same weather, and a tie goes to 
   depths: List<(Size, Size)> = [(9, 9), (2, 1), (3, 0), (0, 5), (8, 5)]
   weathers =
     depths.map(((fenced, unfenced)) => weather_of(village, lying([fenced]), lying([unfenced])))
-  burials = FieldBurials { count: 3, worst: at_start(3), worst_weather: 2 }
+  burials = FieldBurials { count: 3, greatest_excess: at_start(3), weather_of_greatest: 2 }
   expect objections(village, weathers, 0) == [:buries_field(village.fields[0], burials)]
 }
 

@@ -1,13 +1,13 @@
 // Tries every plan, and the land with no fences, in the weather that one seed gives.
-import ./excess { Excess, are_worst }
+import ./excess { Excess, are_greatest }
 import ./land { Land }
 import ./site { Site }
 import ./trial { Mismatch, Trial }
 
 pub data Weather {
   unfenced: Trial,
-  fenced: List<Trial>,        // One for each of the site's plans.
-  worst: List<List<Excess>>,  // For each plan, each field's greatest excess.
+  fenced: List<Trial>,                    // One for each of the site's plans.
+  greatest_excesses: List<List<Excess>>,  // By plan, and then by field.
 }
 
 pub fn Weather.seed(self) -> u64 { @unfenced.seed }
@@ -22,7 +22,7 @@ pub fn Weather.trial(self, plan: Size?) -> read Trial {
 pub spec fn Weather.is_run_of(self, site: Site, seed: u64, seasons: Int) -> Bool {
   has_run(@unfenced, site.unfenced, seed, seasons)
     and have_run(@fenced, site, seed, seasons)
-    and are_all_worst(@worst, site, @fenced, @unfenced)
+    and are_all_greatest(@greatest_excesses, site, @fenced, @unfenced)
 }
 
 spec fn has_run(trial: Trial, land: Land, seed: u64, seasons: Int) -> Bool {
@@ -34,9 +34,14 @@ spec fn have_run(trials: [Trial], site: Site, seed: u64, seasons: Int) -> Bool {
     and every at, plan in site.plans { has_run(trials[at], plan.land, seed, seasons) }
 }
 
-spec fn are_all_worst(worst: [List<Excess>], site: Site, fenced: [Trial], unfenced: Trial) -> Bool {
-  worst.size == fenced.size and every at, trial in fenced {
-    are_worst(worst[at], site.fields, trial.history, unfenced.history)
+spec fn are_all_greatest(
+  excesses: [List<Excess>],
+  site: Site,
+  fenced: [Trial],
+  unfenced: Trial,
+) -> Bool {
+  excesses.size == fenced.size and every at, trial in fenced {
+    are_greatest(excesses[at], site.fields, trial.history, unfenced.history)
   }
 }
 
@@ -61,7 +66,7 @@ pub fn Weather.start(site: Site, seed: u64) -> Weather {
   Weather {
     unfenced: Trial.start(site.unfenced, seed),
     fenced: site.plans.map(plan => Trial.start(plan.land, seed)),
-    worst: List.filled(site.plans.size, List.filled(site.fields.size, excess.at_first)),
+    greatest_excesses: List.filled(site.plans.size, List.filled(site.fields.size, excess.at_first)),
   }
 }
 
@@ -89,11 +94,11 @@ pub fn Weather.next_season(self, site: Site) -> Weather {
   unfenced = advance(@unfenced, none)
   fenced = List.filled_by(@fenced.size, at => advance(@fenced[at], site.plans[at].name))
   prove have_run(fenced, site, @seed(), @unfenced.seasons_run + 1)
-  worst = all_worst_so_far(@worst, site, fenced, unfenced)
-  Weather { unfenced, fenced, worst }
+  greatest_excesses = all_greatest_so_far(@greatest_excesses, site, fenced, unfenced)
+  Weather { unfenced, fenced, greatest_excesses }
 }
 
-fn all_worst_so_far(
+fn all_greatest_so_far(
   earlier: [List<Excess>],
   site: Site,
   fenced: [Trial],
@@ -102,7 +107,7 @@ fn all_worst_so_far(
   proved require earlier.size == fenced.size
   proved require every at, trial in fenced {
     trial.seasons_run == unfenced.seasons_run
-      and are_worst(
+      and are_greatest(
         earlier[at],
         site.fields,
         trial.history[..trial.seasons_run],
@@ -110,11 +115,11 @@ fn all_worst_so_far(
       )
   }
 
-  claim are_all_worst(result, site, fenced, unfenced)
+  claim are_all_greatest(result, site, fenced, unfenced)
 
   List.filled_by(
     fenced.size,
-    at => excess.worst_so_far(earlier[at], site.fields, fenced[at], unfenced),
+    at => excess.greatest_so_far(earlier[at], site.fields, fenced[at], unfenced),
   )
 }
 

@@ -69,9 +69,9 @@ fn buried_place_in_several(site: Site, place: Place, burials: PlaceBurials) -> T
 
 fn buried_field_in_several(site: Site, field: Field, burials: FieldBurials) -> Text {
   "buries {field.name} in {burials.count} of {site.weathers} weathers, "
-    + "at worst {with_excess(burials)} with seed {site.seed_of(burials.worst_weather)}"
+    + "at worst {with_excess(burials)} with seed {site.seed_of(burials.weather_of_greatest)}"
 }
 
 fn with_excess(burials: FieldBurials) -> Text {
-  "with {burials.worst.slabs} m³ more than no fences after season {burials.worst.season}"
+  "with {burials.greatest_excess.slabs} m³ more than no fences after season {burials.greatest_excess.season}"
 }
