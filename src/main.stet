@@ -5,6 +5,7 @@ import cli
 import file_details
 import io
 import system
+import ./maps_file
 import ./page
 import ./ranking
 import ./report
@@ -19,10 +20,11 @@ claim before ranking.rank(_) { Trial.next_season never failed }
 
 // The only file that's ever changed is the one named for the maps. That's a web page's name, and
 // wasn't a link when it was checked. Nothing is written by a call that would follow a later one.
+// maps_file.stet has the code, but a claim about the whole program has to be in this file.
 claim never uses files except [files.read, file_details.with_parent, io.Folder.save]
-claim never uses io.Folder.save except [save_no_follow]
+claim never uses io.Folder.save except [maps_file.save_no_follow]
 
-claim before save_no_follow(path, _) {
+claim before maps_file.save_no_follow(path, _) {
   (any cli.read<Options>(_, _, _, _, _) returned options { path == options.maps.path() })
     and is_page_name(path.bytes)
     and last file_details.metadata(path, false) returned found
@@ -81,60 +83,6 @@ fn try_plans(site: site.Site) -> Study {
   }
 }
 
-// The maps are saved last, and replace whatever has their name. So a slip in typing it mustn't cost
-// the whole run, or any other file.
-fn check_maps_name(options: Options) {
-  maps = options.maps.path()
-
-  // The limits don't let the folder be looked up by its own name, but it can be opened as for a
-  // save.
-  file_details.with_parent(maps, (_, _) => {}) catch e {
-    fail Failure { cause: :bad_input, message: "can't open the maps' folder for {e.unquoted()}" }
-  }
-
-  (is_site, found) = (
-    io.is_same_file(options.site.path(), maps),
-    file_details.metadata(maps, false),
-  ) catch e {
-    fail Failure { cause: :bad_input, message: "{e}" }
-  }
-
-  if found?.kind == :folder {
-    fail Failure {
-      cause: :bad_input,
-      message: "{options.maps} is a folder, and the maps need a file's name",
-    }
-  }
-
-  name = maps.encoded().lower_ascii()
-  if not (name.ends_with(".html") or name.ends_with(".htm")) {
-    fail Failure {
-      cause: :bad_input,
-      message: "{options.maps}: the maps' name must end in .html or .htm",
-    }
-  }
-
-  if is_site {
-    fail Failure { cause: :bad_input, message: "the maps would replace the site file" }
-  }
-
-  if found?.kind == :link {
-    fail Failure {
-      cause: :bad_input,
-      message: "{options.maps} is a link, so the maps would replace a file with another name",
-    }
-  }
-}
-
-// `io.save` would write through a link, which may appear at any time. A Folder follows none.
-fn save_no_follow(path: Path, bytes: [u8]) {
-  claim before file_details.with_parent(opened, _) { opened == path }
-  claim before io.Folder.save(_, _, saved) { saved == bytes }
-  claim if succeeds { io.Folder.save returned _ }
-
-  file_details.with_parent(path, (folder, name) => folder.save(name, bytes))
-}
-
 spec fn is_this_run(results: Study, ranked: ranking.Ranking) -> Bool {
   last study.run returned studied
     and studied == results
@@ -153,21 +101,26 @@ fn run(options: Options) {
   claim before report.text(results, ranked) { is_this_run(results, ranked) }
   claim before page.html(results, ranked) { is_this_run(results, ranked) }
   claim before io.write_stdout(bytes) { last report.text returned text and bytes == text.bytes }
-  claim before save_no_follow(path, bytes) {
+  claim before maps_file.save_no_follow(path, bytes) {
     path == options.maps.path() and last page.html returned html and bytes == html.text().bytes
   }
 
   claim never uses Stdout except [io.write_stdout]
-  claim if succeeds { save_no_follow returned _ and io.write_stdout returned _ }
+  claim if succeeds {
+    maps_file.save_no_follow returned _ and io.write_stdout returned _
+  }
 
   // Once the plans are ranked, nothing that goes wrong with the maps holds back the report.
   claim after ranking.rank(_) returned _ { io.write_stdout called }
 
-  check_maps_name(options)
+  if maps_file.refusal(options.maps, options.site) is some(message) {
+    fail Failure { cause: :bad_input, message }
+  }
+
   results = try_plans(load_site(options))
   ranked = ranking.rank(results)
   var losses = List<Text>()
-  save_no_follow(options.maps.path(), page.html(results, ranked).text()) catch e {
+  maps_file.save_no_follow(options.maps.path(), page.html(results, ranked).text()) catch e {
     losses.push("the maps weren't saved: {e}")
   }
 

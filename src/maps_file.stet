@@ -1,0 +1,46 @@
+// Guards the file that the maps are saved in. They're saved last, and replace whatever has their
+// name. So a slip in typing it mustn't cost the whole run, or any other file.
+import cli
+import file_details
+import io
+
+// Returns why the maps can't have this name, or none if they can.
+//
+// Of several faults, the first is given, so the folder has to be checked before the ending. A name
+// such as `out` or `tpm/maps` has the wrong ending too. But adding .html would put the maps beside
+// the folder that was meant, or only lead to a second refusal.
+pub fn refusal(maps: cli.File, site: cli.File) -> Text? {
+  path = maps.path()
+
+  // The limits don't let the folder be looked up by its own name, but it can be opened as for a
+  // save.
+  file_details.with_parent(path, (_, _) => {}) catch e {
+    return "can't open the maps' folder for {e.unquoted()}"
+  }
+
+  is_site = io.is_same_file(site.path(), path) catch e { return "{e}" }
+  found = file_details.metadata(path, false) catch e { return "{e}" }
+  if found?.kind == :folder { return "{maps} is a folder, and the maps need a file's name" }
+
+  name = path.encoded().lower_ascii()
+  if not (name.ends_with(".html") or name.ends_with(".htm")) {
+    return "{maps}: the maps' name must end in .html or .htm"
+  }
+
+  if is_site { return "the maps would replace the site file" }
+
+  if found?.kind == :link {
+    return "{maps} is a link, so the maps would replace a file with another name"
+  }
+
+  none
+}
+
+// `io.save` would write through a link, which may appear at any time. A Folder follows none.
+pub fn save_no_follow(path: Path, bytes: [u8]) {
+  claim before file_details.with_parent(opened, _) { opened == path }
+  claim before io.Folder.save(_, _, saved) { saved == bytes }
+  claim if succeeds { io.Folder.save returned _ }
+
+  file_details.with_parent(path, (folder, name) => folder.save(name, bytes))
+}
