@@ -94,8 +94,10 @@ pub fn Trial.next_season(self) -> Trial {
         mismatch.difference,
         @land.grid,
         left.0.heights,
-        left.0.blown_in - @sand.blown_in,
-        left.0.blown_out - @sand.blown_out,
+        Crossings {
+          blown_in: left.0.blown_in - @sand.blown_in,
+          blown_out: left.0.blown_out - @sand.blown_out,
+        },
         rust,
       )
   }
@@ -186,8 +188,7 @@ spec fn is_first_difference(
   difference: Difference,
   map: grid.Grid,
   heights: [Size],
-  blown_in: Int,
-  blown_out: Int,
+  crossings: Crossings,
   rust: SeasonEnd,
 ) -> Bool {
   match difference {
@@ -202,8 +203,8 @@ spec fn is_first_difference(
     :cell_count(in_stet, in_rust) =>
       in_stet == heights.size and in_rust == rust.heights.size and in_stet != in_rust
     :crossings(in_stet, in_rust) => heights == rust.heights
-      and (in_stet.blown_in, in_stet.blown_out) == (blown_in, blown_out)
-      and (in_rust.blown_in, in_rust.blown_out) == (rust.blown_in, rust.blown_out)
+      and in_stet == crossings
+      and in_rust == Crossings { blown_in: rust.blown_in, blown_out: rust.blown_out }
       and in_stet != in_rust
   }
 }
@@ -215,7 +216,7 @@ fn compare(map: grid.Grid, heights: [Size], crossings: Crossings, rust: SeasonEn
       and crossings.blown_out == rust.blown_out)
 
   claim if result is some(difference) {
-    is_first_difference(difference, map, heights, crossings.blown_in, crossings.blown_out, rust)
+    is_first_difference(difference, map, heights, crossings, rust)
   }
 
   if heights.size != rust.heights.size { return :cell_count(heights.size, rust.heights.size) }
