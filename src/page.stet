@@ -1,7 +1,6 @@
 // The report as one HTML file that needs no network, with maps from before and after each plan.
 import markup
-import ./marks { Mark }
-import ./picture { Shade }
+import ./picture { Label, Shade }
 import ./ranking { Ranking }
 import ./report
 import ./site { Site, unfenced_name }
@@ -12,7 +11,7 @@ import ./verdict
 const style: Html = embed "style.html"
 
 pub fn html(study: Study, ranking: Ranking) -> Html uses nothing {
-  marks = picture.marks_of(study.site)
+  labels = picture.labels_of(study.site)
   var sections = List<Html>()
   for entry in ranking.entries {
     status = if ranking.recommended == entry.plan {
@@ -24,10 +23,10 @@ pub fn html(study: Study, ranking: Ranking) -> Html uses nothing {
     }
 
     name = study.site.plans[entry.plan].name
-    sections.push(maps_of(study, marks, name + status, entry.plan))
+    sections.push(maps_of(study, labels, name + status, entry.plan))
   }
 
-  sections.push(maps_of(study, marks, unfenced_name, none))
+  sections.push(maps_of(study, labels, unfenced_name, none))
 
   (ranks, budget) = (report.ranking_table(study, ranking), report.budget_table(study, ranking))
   var paragraphs = List<Html>()
@@ -57,17 +56,17 @@ pub fn html(study: Study, ranking: Ranking) -> Html uses nothing {
 }
 
 // `plan` is none for the land with no fences.
-fn maps_of(study: Study, marks: [Mark], heading: Str, plan: Size?) -> Html {
+fn maps_of(study: Study, labels: [Label], heading: Str, plan: Size?) -> Html {
   site = study.site
   first = study.weathers[0].trial(plan)
   var figures: List<Html> = [
-    figure(site, marks, Trial.start(first.land, first.seed), "Before"),
-    figure(site, marks, first, after(site, first)),
+    figure(labels, Trial.start(first.land, first.seed), "Before"),
+    figure(labels, first, after(site, first)),
   ]
 
   if site.weathers > 1 and plan is some(at) {
     worst = study.weathers[verdict.worst_weather(site, study.weathers, at)].fenced[at]
-    figures.push(figure(site, marks, worst, "{after(site, worst)}, its worst weather"))
+    figures.push(figure(labels, worst, "{after(site, worst)}, its worst weather"))
   }
 
   "<section><h3>{heading}</h3>\n{figures}</section>"
@@ -78,8 +77,8 @@ fn after(site: Site, trial: Trial) -> Text {
   if site.weathers == 1 { seasons } else { "{seasons} with seed {trial.seed}" }
 }
 
-fn figure(site: Site, marks: [Mark], trial: Trial, caption: Str) -> Html {
-  "<figure><figcaption>{caption}</figcaption>{picture.draw(site, marks, trial, caption)}</figure>\n"
+fn figure(labels: [Label], trial: Trial, caption: Str) -> Html {
+  "<figure><figcaption>{caption}</figcaption>{picture.draw(labels, trial, caption)}</figure>\n"
 }
 
 fn legend() -> Html {

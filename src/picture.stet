@@ -3,7 +3,7 @@ import markup
 import ./burial
 import ./grid { Grid }
 import ./marks { Area, Mark, area_of }
-import ./site { Site }
+import ./site { Field, Place, Site }
 import ./trial { Trial }
 
 const longer_side = 512  // In pixels, at most.
@@ -33,19 +33,53 @@ fn shade_of(height: Size) -> Shade {
 // How many pixels a cell is across.
 fn scale_of(map: Grid) -> Int { longer_side / max(map.columns, map.rows) }
 
-// The fields are numbered first, and then the places. All of a site's maps have the same marks, so
-// they keep clear of every plan's fences.
-pub fn marks_of(site: Site) -> List<Mark> {
-  map = site.unfenced.grid
-  outlines = site.fields.map(field => field.cells) + site.places.map(place => place.cells)
-  fences = List.filled_by(map.size(), cell => site.plans.any(plan => plan.land.fences[cell]))
-  marks.lay_out(map, scale_of(map), outlines, fences)
+type Feature = field(Field) | place(Place)
+
+fn Feature.name(self) -> Str {
+  match self {
+    :field(field) => field.name
+    :place(place) => place.name
+  }
 }
 
-// A field or a marked place.
-data Feature { name: Str, cells: [Size], color: Str }
+fn Feature.cells(self) -> [Size] {
+  match self {
+    :field(field) => field.cells
+    :place(place) => place.cells
+  }
+}
 
-pub fn draw(site: Site, site_marks: [Mark], trial: Trial, title: Str) -> Html {
+fn Feature.color(self, trial: Trial) -> Str {
+  match self {
+    :field(_) => field_color
+    :place(place) => if burial.is_place_buried(place, trial) {
+      buried_place_color
+    } else {
+      place_color
+    }
+  }
+}
+
+// A field or a marked place, with its number on the maps and where that goes.
+pub type Label { feature: Feature, number: Int, mark: Mark }
+
+// The fields are numbered first, and then the places. All of a site's maps have the same labels, so
+// they keep clear of every plan's fences.
+pub fn labels_of(site: Site) -> List<Label> {
+  map = site.unfenced.grid
+  features =
+    site.fields.map(field => Feature.field(field)) + site.places.map(place => Feature.place(place))
+  outlines = features.map(feature => copy feature.cells())
+  fences = List.filled_by(map.size(), cell => site.plans.any(plan => plan.land.fences[cell]))
+  laid_out = marks.lay_out(map, scale_of(map), outlines, fences)
+  List.filled_by(features.size, at => Label {
+    feature: features[at],
+    number: at + 1,
+    mark: laid_out[at],
+  })
+}
+
+pub fn draw(labels: [Label], trial: Trial, title: Str) -> Html {
   (land, heights) = (trial.land, trial.sand.heights)
   map = land.grid
   scale = scale_of(map)
@@ -55,25 +89,15 @@ pub fn draw(site: Site, site_marks: [Mark], trial: Trial, title: Str) -> Html {
   layers.push(fill(map, buried_fence_color, cell => land.fences[cell]))
   layers.push(fill(map, fence_color, cell => land.standing_fence(cell, heights[cell]) is not none))
 
-  var features = List<Feature>()
-  for field in site.fields {
-    features.push(Feature { name: field.name, cells: field.cells, color: field_color })
-  }
-
-  for place in site.places {
-    color = if burial.is_place_buried(place, trial) { buried_place_color } else { place_color }
-    features.push(Feature { name: place.name, cells: place.cells, color })
-  }
-
   // The numbers are drawn last, so that no line runs over one.
   var outlines = List<Html>(), pointers = List<Html>(), badges = List<Html>(), key = List<Html>()
   var right = map.columns * scale + margin, bottom = map.rows * scale + margin
-  for at, feature in features {
-    mark = site_marks[at]
-    outlines.push(outline(area_of(map, scale, feature.cells), feature.color))
-    pointers.push(pointer(mark, feature.color))
-    badges.push(badge(mark.slot, at + 1, feature.color))
-    key.push(key_entry(map, at + 1, feature))
+  for label in labels {
+    (mark, color) = (label.mark, label.feature.color(trial))
+    outlines.push(outline(area_of(map, scale, label.feature.cells()), color))
+    pointers.push(pointer(mark, color))
+    badges.push(badge(mark.slot, label.number, color))
+    key.push(key_entry(map, label.number, label.feature))
     right = max(right, mark.slot.right)
     bottom = max(bottom, mark.slot.bottom)
   }
@@ -134,25 +158,25 @@ fn badge(slot: Area, number: Int, color: Str) -> Html {
 // The points tell outlines apart where they're too small or crowded to. `bdi` keeps a name that's
 // written from right to left from reordering the numbers around it.
 fn key_entry(map: Grid, number: Int, feature: Feature) -> Html {
-  cells = feature.cells
+  cells = feature.cells()
   (first, last) = (map.point_of(cells[0]), map.point_of(cells[cells.size - 1]))
   to = if first == last { "" } else { " to [{last.x}, {last.y}]" }
-  "<li><strong>{number}</strong> <bdi>{feature.name}</bdi> <small>[{first.x}, {first.y}]{to}</small></li>"
+  "<li><strong>{number}</strong> <bdi>{feature.name()}</bdi> <small>[{first.x}, {first.y}]{to}</small></li>"
 }
 
 // Numbers the cells as the site file does, so that a fence can be planned from the map.
 fn axes(map: Grid, scale: Int) -> List<Html> {
   step = 5 * 8.ceil_div(scale)
-  var labels = List<Html>()
+  var numbers = List<Html>()
   for x in 0..map.columns by step {
-    labels.push("<text x='{x * scale + scale / 2}' y='-6'>{x}</text>")
+    numbers.push("<text x='{x * scale + scale / 2}' y='-6'>{x}</text>")
   }
 
   for y in 0..map.rows by step {
-    labels.push("<text x='-13' y='{y * scale + scale / 2 + 4}'>{y}</text>")
+    numbers.push("<text x='-13' y='{y * scale + scale / 2 + 4}'>{y}</text>")
   }
 
-  labels
+  numbers
 }
 
 expect [0, 1, 3, 4, 19, 20, 400].map(height => shade_of(height))
