@@ -113,8 +113,8 @@ fn run(options: Options) {
   // Once the plans are ranked, nothing that goes wrong with the maps holds back the report.
   claim after ranking.rank(_) returned _ { io.write_stdout called }
 
-  if maps_file.refusal(options.maps, options.site) is some(message) {
-    fail Failure { cause: :bad_input, message }
+  if maps_file.refusal(options.maps.path(), options.site.path()) is some(refusal) {
+    fail Failure { cause: :bad_input, message: refusal.message(options.maps) }
   }
 
   results = try_plans(load_site(options))

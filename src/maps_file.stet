@@ -4,34 +4,42 @@ import cli
 import file_details
 import io
 
+pub type Refusal =
+  | no_folder(io.Error)
+  | lookup_failed(io.Error)
+  | is_folder
+  | wrong_ending
+  | is_site
+  | is_link
+
+pub fn Refusal.message(self, maps: cli.File) -> Text {
+  match self {
+    :no_folder(e) => "can't open the maps' folder for {e.unquoted()}"
+    :lookup_failed(e) => "{e}"
+    :is_folder => "{maps} is a folder, and the maps need a file's name"
+    :wrong_ending => "{maps}: the maps' name must end in .html or .htm"
+    :is_site => "the maps would replace the site file"
+    :is_link => "{maps} is a link, so the maps would replace a file with another name"
+  }
+}
+
 // Returns why the maps can't have this name, or none if they can.
 //
 // Of several faults, the first is given, so the folder has to be checked before the ending. A name
 // such as `out` or `tpm/maps` has the wrong ending too. But adding .html would put the maps beside
 // the folder that was meant, or only lead to a second refusal.
-pub fn refusal(maps: cli.File, site: cli.File) -> Text? {
-  path = maps.path()
-
+pub fn refusal(maps: Path, site: Path) -> Refusal? {
   // The limits don't let the folder be looked up by its own name, but it can be opened as for a
   // save.
-  file_details.with_parent(path, (_, _) => {}) catch e {
-    return "can't open the maps' folder for {e.unquoted()}"
-  }
+  file_details.with_parent(maps, (_, _) => {}) catch e { return :no_folder(e) }
 
-  is_site = io.is_same_file(site.path(), path) catch e { return "{e}" }
-  found = file_details.metadata(path, false) catch e { return "{e}" }
-  if found?.kind == :folder { return "{maps} is a folder, and the maps need a file's name" }
-
-  name = path.encoded().lower_ascii()
-  if not (name.ends_with(".html") or name.ends_with(".htm")) {
-    return "{maps}: the maps' name must end in .html or .htm"
-  }
-
-  if is_site { return "the maps would replace the site file" }
-
-  if found?.kind == :link {
-    return "{maps} is a link, so the maps would replace a file with another name"
-  }
+  is_site = io.is_same_file(site, maps) catch e { return :lookup_failed(e) }
+  found = file_details.metadata(maps, false) catch e { return :lookup_failed(e) }
+  name = maps.encoded().lower_ascii()
+  if found?.kind == :folder { return :is_folder }
+  if not (name.ends_with(".html") or name.ends_with(".htm")) { return :wrong_ending }
+  if is_site { return :is_site }
+  if found?.kind == :link { return :is_link }
 
   none
 }
