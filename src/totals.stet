@@ -50,6 +50,8 @@ pub fn least_kept_off(study: Study, plan: Size?) -> Int {
 }
 
 pub fn weathers_with_burial(study: Study, plan: Size?) -> Size {
+  require if plan is some(at) { at < study.site.plans.size }
+
   study.weathers.count(weather => burial.is_any_buried(study.site, weather, plan))
 }
 
