@@ -37,8 +37,8 @@ These are the ones that neither SPEC.md nor README.md gives.
 - A plan that's ruled out is still run, drawn and listed, after the others.
 - A plan's reasons come in this order: buried places, buried fields, places with a fence on any of
   their cells, brush. Within a kind, each place or field gets one line, in the file's order.
-- A buried place rules a plan out even if it's buried with no fences too. The report says when that's
-  so, and otherwise doesn't mention no fences.
+- A buried place rules a plan out even if it's buried with no fences too. Its line says when that's
+  so, and only then.
 
 **When there's no ranking**
 - Within a season and a weather, no fences is run first, and then the plans in the file's order.
@@ -46,8 +46,7 @@ These are the ones that neither SPEC.md nor README.md gives.
 - A run that gives no ranking, for any reason, prints no report and leaves any older maps as they were.
 
 **The tables, for two or more weathers**
-- An average has one decimal, with halves away from zero, and is never -0.0. The "Fetch" line ends
-  with ", on average."
+- An average has one decimal, with halves away from zero, and is never -0.0.
 - "Burials" counts a weather once, however much it buries. No fences has a count too.
 - The table of all the sand has sums over the weathers, so each row still adds up.
 
